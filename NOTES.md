@@ -1,0 +1,18 @@
+# Notes
+
+## Open questions about the spec
+- **Does "some" rule out "all"?** We take it that it does: `:some_match` means that one value
+  certainly matches and another certainly doesn't. If only one of those is known, the answer is
+  `:cannot_tell`.
+- **What does an empty summary answer?** Both "none" and "all" would be true. It says "none", so that
+  a search skips the batch.
+- **Is a combination about one value or several columns?** One value. A program with several columns
+  keeps a summary for each.
+
+## Rules that must always hold
+1. Every value that I added lies within a kept range, also after merges.
+2. Ranges never overlap, and both ends of each are values that I really added.
+3. Each range's count is exactly the number of my values in it, so the counts add up to my total.
+4. An answer of none, some or all is never wrong, so a search never skips a batch that it needs.
+5. A summary never has more ranges than I allowed.
+6. A gap is only closed when space runs out, and then it's the narrowest.
