@@ -2,3 +2,21 @@
 // batches.
 
 pub module
+
+import ./src/order
+import ./src/ranges
+import ./src/summaries
+import ./src/summarizers
+
+// Takes in values, and keeps their Summary within a fixed number of ranges.
+pub type Summarizer<T: Ordered + Owned + Copy, Gap: Ordered + Owned + Copy> =
+  summarizers.Summarizer<T, Gap>
+
+pub type Capacity = summarizers.Capacity
+
+// What's known about a batch of values. Keep one beside each batch.
+pub type Summary<T: Ordered + Owned + Copy> = summaries.Summary<T>
+pub type Range<T: Ordered + Owned + Copy> = ranges.Range<T>
+
+pub type Unordered = order.Unordered
+pub type TooManyValues = summaries.TooManyValues

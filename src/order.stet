@@ -1,0 +1,12 @@
+// A value has no place in the order, because it's a NaN or contains one.
+pub data Unordered {}
+
+Unordered is Shown {
+  fn text(self) -> LogLine { "a NaN can't be compared with other values" }
+}
+
+// No range could contain a NaN, and every comparison with one is false, which would mislead a
+// search.
+pub fn check<T: Ordered>(value: T) fails Unordered {
+  if value != value { fail Unordered {} }
+}

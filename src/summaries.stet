@@ -1,0 +1,44 @@
+// A summary, and the changes that keep it true. Choosing which gaps to close is the summarizer's
+// job, and nothing here relies on a good choice.
+
+import ./order { Unordered }
+import ./ranges { Range }
+
+// The ranges are in rising order, and `count` is the number of values in all of them.
+pub type Summary<T: Ordered + Owned + Copy> {
+  pub readonly ranges: List<Range<T>>,
+  pub readonly count: Int,
+}
+
+// The number of values would no longer fit in an Int.
+pub data TooManyValues {}
+
+TooManyValues is Shown {
+  fn text(self) -> LogLine { "a summary can't count more than 2^63 - 1 values" }
+}
+
+pub fn Summary.empty() -> Summary<T> { Summary { ranges: [], count: 0 } }
+
+// Counts a value in the range that covers it. If there's none, it adds a point and returns its
+// position.
+internal fn Summary.insert(edit self, value: T) -> Size? fails Unordered | TooManyValues {
+  order.check(value)
+  @count = @count.checked_add(1) else fail TooManyValues {}
+
+  at = @ranges.partition_point(range => range.high < value)
+  if at < @ranges.size and @ranges[at].low <= value {
+    @ranges[at].count += 1
+    return none
+  }
+
+  @ranges.insert(at, Range { low: value, high: value, count: 1 })
+  at
+}
+
+// Joins the range at `at` with the next one.
+internal fn Summary.close_gap(edit self, at: Size) {
+  require at + 1 < @ranges.size
+
+  later = @ranges.remove(at + 1)
+  @ranges[at].absorb(later)
+}

@@ -1,0 +1,46 @@
+// Decides which gaps to close. Gap number `at` is the one between the ranges `at` and `at + 1`.
+
+import ./order { Unordered }
+import ./summaries { Summary, TooManyValues }
+
+// The most ranges that a summary may keep. A point counts as one.
+pub type Capacity = Int where it >= 1
+
+pub type Summarizer<T: Ordered + Owned + Copy, Gap: Ordered + Owned + Copy> {
+  pub readonly summary: Summary<T>,
+  pub readonly capacity: Capacity,
+  measure: fn(T, T) -> Gap,
+}
+
+// `measure(low, high)` gives the width of the gap between two values, and is only called with
+// `low < high`. Widths are just compared with each other. A poor measure makes for more answers of
+// `:cannot_tell`, but never for a wrong one.
+pub fn Summarizer.new(capacity: Capacity, take measure: fn(T, T) -> Gap) -> Summarizer<T, Gap> {
+  Summarizer { summary: Summary.empty(), capacity, measure }
+}
+
+// Adds a value, and closes the narrowest gap if that makes one range too many. If it fails, nothing
+// has changed.
+pub fn Summarizer.add(edit self, value: T) fails Unordered | TooManyValues {
+  _ = @summary.insert(value)
+  if @summary.ranges.size > @capacity { @summary.close_gap(@narrowest_gap()) }
+}
+
+// Adds the values in order. If it fails, none of them has been added.
+pub fn Summarizer.add_all(edit self, values: [T]) fails Unordered | TooManyValues {
+  for value in values { order.check(value) }
+  if @summary.count.checked_add(values.size) is none { fail TooManyValues {} }
+
+  for value in values { @add(value) }
+}
+
+fn Summarizer.narrowest_gap(self) -> Size {
+  ranges = @summary.ranges
+  var narrowest: Size = 0, least = @measure(ranges[0].high, ranges[1].low)
+  for at in 1..ranges.size - 1 {
+    width = @measure(ranges[at].high, ranges[at + 1].low)
+    if width < least { (narrowest, least) = (at, width) }
+  }
+
+  narrowest
+}

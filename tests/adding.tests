@@ -1,0 +1,57 @@
+import covering { Summarizer, Unordered }
+import ./helpers { Few, Small, ints, is_true_of, sketch, summary_of }
+
+test "values stay as points while there's room" {
+  expect sketch(summary_of([], 3)) == ""
+  expect sketch(summary_of([7, 2, 7, 3], 3)) == "2 x1, 3 x1, 7 x2"
+}
+
+test "a stray value doesn't stretch the dense ranges" {
+  expect sketch(summary_of([10, 9000, 12, 50, 11, 53, 14], 3)) == "10..14 x4, 50..53 x2, 9000 x1"
+}
+
+test "the narrowest gap is closed even if it's far from the new value" {
+  expect sketch(summary_of([1, 3, 50, 100], 3)) == "1..3 x2, 50 x1, 100 x1"
+}
+
+test "one range is the minimum and the maximum" {
+  expect sketch(summary_of([5, -3, 9, 0], 1)) == "-3..9 x4"
+}
+
+fn ratio(low: F64, high: F64) -> F64 { high / low }
+
+test "the caller's measure decides what's narrow" {
+  var summarizer = Summarizer.new(3, ratio)
+  summarizer.add_all([1.0, 2.0, 1000.0, 1100.0])
+  expect sketch(summarizer.summary) == "1 x1, 2 x1, 1000..1100 x2"
+}
+
+test "a NaN is refused, along with the rest of its batch" {
+  var summarizer = Summarizer.new(3, ratio)
+  summarizer.add(1.0)
+  expect summarizer.add(0.0 / 0.0) fails Unordered {}
+  expect summarizer.add_all([2.0, 0.0 / 0.0]) fails Unordered {}
+  expect sketch(summarizer.summary) == "1 x1"
+}
+
+fn first_difference(low: (Int, F64), high: (Int, F64)) -> Int { high.0 - low.0 }
+
+test "so is a value that contains a NaN" {
+  var summarizer = Summarizer.new(3, first_difference)
+  expect summarizer.add((1, 0.0 / 0.0)) fails Unordered {}
+}
+
+test "a summary describes its values" (values: List<Small>, capacity: Few) {
+  summary = summary_of(ints(values), capacity)
+  expect is_true_of(summary, ints(values))
+  expect summary.ranges.size == min(capacity, Set.of(ints(values)).size)
+}
+
+fn nonsense(low: Int, high: Int) -> F64 { F64(low * 7 % 5 - high % 3).sqrt() }
+
+test "it does so even if the measure is nonsense, or NaN" (values: List<Small>, capacity: Few) {
+  var summarizer = Summarizer.new(capacity, nonsense)
+  summarizer.add_all(ints(values))
+  expect is_true_of(summarizer.summary, ints(values))
+  expect summarizer.summary.ranges.size <= capacity
+}

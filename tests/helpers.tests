@@ -1,0 +1,39 @@
+import covering { Capacity, Summarizer, Summary }
+
+// With so few of each, generated values often repeat, gaps often tie, and space soon runs out.
+pub type Small = Int where 0 <= it <= 40
+pub type Few = Int where 1 <= it <= 6
+
+pub fn difference(low: Int, high: Int) -> Int {
+  require low < high
+
+  high - low
+}
+
+pub fn ints(values: [Small]) -> List<Int> { values.map(value => Int(value)) }
+
+pub fn summary_of(values: [Int], capacity: Capacity) -> Summary<Int> {
+  var summarizer = Summarizer.new(capacity, difference)
+  summarizer.add_all(values)
+  summarizer.summary
+}
+
+// Writes the ranges as in "1..5 x3, 9 x1".
+pub fn sketch<T: Ordered + Owned + Copy + Shown>(summary: Summary<T>) -> Text {
+  parts = summary.ranges.map(range => {
+    ends = if range.is_point() { "{range.low}" } else { "{range.low}..{range.high}" }
+    "{ends} x{range.count}"
+  })
+
+  parts.join(", ")
+}
+
+// Checks a summary against the values that it was given, by rules 1 to 3 of NOTES.md.
+pub fn is_true_of<T: Ordered + Owned + Copy>(summary: Summary<T>, values: [T]) -> Bool {
+  ranges = summary.ranges
+  values.all(value => ranges.any(range => range.low <= value <= range.high))
+    and (every at in 1..ranges.size { ranges[at - 1].high < ranges[at].low })
+    and ranges.all(range => values.has(range.low) and values.has(range.high))
+    and ranges.all(range => range.count == values.count(value => range.low <= value <= range.high))
+    and summary.count == values.size
+}
