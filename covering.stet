@@ -3,6 +3,7 @@
 
 pub module
 
+import ./src/conditions
 import ./src/order
 import ./src/ranges
 import ./src/summaries
@@ -17,6 +18,9 @@ pub type Capacity = summarizers.Capacity
 // What's known about a batch of values. Keep one beside each batch.
 pub type Summary<T: Ordered + Owned + Copy> = summaries.Summary<T>
 pub type Range<T: Ordered + Owned + Copy> = ranges.Range<T>
+
+// What a search is looking for. Build it once, and ask each batch's summary about it.
+pub type Condition<T: Ordered + Owned + Copy> = conditions.Condition<T>
 
 pub type Unordered = order.Unordered
 pub type TooManyValues = summaries.TooManyValues

@@ -5,8 +5,10 @@ Unordered is Shown {
   fn text(self) -> LogLine { "a NaN can't be compared with other values" }
 }
 
+pub fn is_ordered<T: Ordered>(value: T) -> Bool { value == value }
+
 // No range could contain a NaN, and every comparison with one is false, which would mislead a
 // search.
 pub fn check<T: Ordered>(value: T) fails Unordered {
-  if value != value { fail Unordered {} }
+  if not is_ordered(value) { fail Unordered {} }
 }

@@ -1,0 +1,98 @@
+// Conditions on a value. However one is put together, it's kept as the sorted places where it turns
+// from false to true or back. That's worked out once, and not again for each batch, and it lets a
+// combination be judged as a whole: "below 5 or at least 5" is plainly always true.
+
+import ./order { Unordered }
+
+// The place just before a value, or just after it.
+type Cut<T: Ordered + Owned + Copy> { value: T, is_after: Bool }
+
+Cut is Ordered
+
+fn Cut.is_below(self, value: T) -> Bool {
+  if @is_after { @value < value } else { @value <= value }
+}
+
+// Below the first cut the condition is `starts_true`, and it flips at each cut.
+pub type Condition<T: Ordered + Owned + Copy> { starts_true: Bool, cuts: List<Cut<T>> }
+
+pub fn Condition.anything() -> Condition<T> { Condition { starts_true: true, cuts: [] } }
+
+pub fn Condition.nothing() -> Condition<T> { Condition { starts_true: false, cuts: [] } }
+
+pub fn Condition.at_least(bound: T) -> Condition<T> fails Unordered {
+  order.check(bound)
+  Condition { starts_true: false, cuts: [Cut { value: bound, is_after: false }] }
+}
+
+pub fn Condition.above(bound: T) -> Condition<T> fails Unordered {
+  order.check(bound)
+  Condition { starts_true: false, cuts: [Cut { value: bound, is_after: true }] }
+}
+
+pub fn Condition.below(bound: T) -> Condition<T> fails Unordered { Condition.at_least(bound).not() }
+
+pub fn Condition.at_most(bound: T) -> Condition<T> fails Unordered { Condition.above(bound).not() }
+
+// Includes both ends. If `low` is above `high`, nothing matches.
+pub fn Condition.between(low: T, high: T) -> Condition<T> fails Unordered {
+  Condition.at_least(low).and(Condition.at_most(high))
+}
+
+pub fn Condition.equal_to(wanted: T) -> Condition<T> fails Unordered {
+  Condition.between(wanted, wanted)
+}
+
+pub fn Condition.one_of(wanted: [T]) -> Condition<T> fails Unordered {
+  Condition.any_of(wanted.map(value => Condition.equal_to(value)))
+}
+
+pub fn Condition.not(self) -> Condition<T> {
+  Condition { starts_true: not @starts_true, cuts: @cuts }
+}
+
+pub fn Condition.and(self, other: Condition<T>) -> Condition<T> {
+  starts_true = @starts_true and other.starts_true
+  var cuts = List<Cut<T>>(), ours: Size = 0, theirs: Size = 0
+
+  // Passes the cuts of both in order, and keeps those at which the combination flips.
+  while ours < @cuts.size or theirs < other.cuts.size {
+    is_ours = theirs == other.cuts.size or (ours < @cuts.size and @cuts[ours] <= other.cuts[theirs])
+    cut = if is_ours { @cuts[ours] } else { other.cuts[theirs] }
+    if is_ours { ours += 1 }
+    if theirs < other.cuts.size and other.cuts[theirs] == cut { theirs += 1 }
+
+    is_true = flipped(@starts_true, ours) and flipped(other.starts_true, theirs)
+    if is_true != flipped(starts_true, cuts.size) { cuts.push(cut) }
+  }
+
+  Condition { starts_true, cuts }
+}
+
+pub fn Condition.or(self, other: Condition<T>) -> Condition<T> { @not().and(other.not()).not() }
+
+// Combines them by halves, so a long list takes n log n steps, where a chain of `or` would take
+// n^2.
+pub fn Condition.any_of(conditions: [Condition<T>]) -> Condition<T> {
+  decreases conditions.size
+
+  if conditions.is_empty() { return Condition.nothing() }
+  if conditions.size == 1 { return conditions[0] }
+  half = conditions.size / 2
+  Condition.any_of(conditions[..half]).or(Condition.any_of(conditions[half..]))
+}
+
+pub fn Condition.all_of(conditions: [Condition<T>]) -> Condition<T> {
+  Condition.any_of(conditions.map(condition => condition.not())).not()
+}
+
+// Tests one value, as a search does in the batches that it can't skip. A NaN matches no condition.
+pub fn Condition.matches(self, value: T) -> Bool {
+  order.is_ordered(value) and flipped(@starts_true, @cuts_below(value))
+}
+
+fn Condition.cuts_below(self, value: T) -> Size {
+  @cuts.partition_point(cut => cut.is_below(value))
+}
+
+fn flipped(start: Bool, times: Size) -> Bool { start == (times % 2 == 0) }

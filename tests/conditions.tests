@@ -1,0 +1,31 @@
+import covering { Condition, Unordered }
+import ./formulas { Formula }
+
+test "a condition matches just what its formula says" (formula: Formula) {
+  condition = formula.condition()
+  for value in -1..=41 { expect condition.matches(value) == formula.holds(value) }
+}
+
+test "a range includes its ends, and a backward one is empty" {
+  value = each(0..10)
+  expect Condition.between(3, 5).matches(value) == [3, 4, 5].has(value)
+  expect not Condition.between(5, 3).matches(value)
+}
+
+test "a NaN can't be a bound, and matches nothing" {
+  nan = 0.0 / 0.0
+  expect Condition.below(nan) fails Unordered {}
+  expect Condition.between(1.0, nan) fails Unordered {}
+  expect Condition.one_of([1.0, nan]) fails Unordered {}
+  expect not Condition.below(1.0).matches(nan) and not Condition.at_least(1.0).matches(nan)
+}
+
+test "the two zeros are the same value" {
+  expect Condition.equal_to(0.0).matches(-0.0)
+  expect Condition.equal_to(0.0).and(Condition.equal_to(-0.0)).matches(0.0)
+}
+
+test "a condition can list many values" {
+  condition = Condition.one_of(List.filled_by(20_000, at => at * 7919 % 20_000 * 2))
+  for value in 0..40_000 { expect condition.matches(value) == (value % 2 == 0) }
+}
