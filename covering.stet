@@ -3,6 +3,7 @@
 
 pub module
 
+import ./src/answers
 import ./src/conditions
 import ./src/order
 import ./src/ranges
@@ -21,6 +22,8 @@ pub type Range<T: Ordered + Owned + Copy> = ranges.Range<T>
 
 // What a search is looking for. Build it once, and ask each batch's summary about it.
 pub type Condition<T: Ordered + Owned + Copy> = conditions.Condition<T>
+pub type Answer = answers.Answer
+pub type MatchCount = answers.MatchCount
 
 pub type Unordered = order.Unordered
 pub type TooManyValues = summaries.TooManyValues

@@ -2,7 +2,9 @@
 // from false to true or back. That's worked out once, and not again for each batch, and it lets a
 // combination be judged as a whole: "below 5 or at least 5" is plainly always true.
 
+import ./answers { MatchCount }
 import ./order { Unordered }
+import ./ranges { Range }
 
 // The place just before a value, or just after it.
 type Cut<T: Ordered + Owned + Copy> { value: T, is_after: Bool }
@@ -89,6 +91,18 @@ pub fn Condition.all_of(conditions: [Condition<T>]) -> Condition<T> {
 // Tests one value, as a search does in the batches that it can't skip. A NaN matches no condition.
 pub fn Condition.matches(self, value: T) -> Bool {
   order.is_ordered(value) and flipped(@starts_true, @cuts_below(value))
+}
+
+internal fn Condition.count_in(self, range: Range<T>) -> MatchCount {
+  (first, last) = (@cuts_below(range.low), @cuts_below(range.high))
+  if first == last {
+    count = if flipped(@starts_true, first) { range.count } else { 0 }
+    return MatchCount { at_least: count, at_most: count }
+  }
+
+  // The condition flips inside the range, so only the values at its two ends are known.
+  ends = Int(flipped(@starts_true, first)) + Int(flipped(@starts_true, last))
+  MatchCount { at_least: ends, at_most: range.count - 2 + ends }
 }
 
 fn Condition.cuts_below(self, value: T) -> Size {

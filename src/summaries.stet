@@ -1,6 +1,8 @@
 // A summary, and the changes that keep it true. Choosing which gaps to close is the summarizer's
 // job, and nothing here relies on a good choice.
 
+import ./answers { Answer, MatchCount }
+import ./conditions { Condition }
 import ./order { Unordered }
 import ./ranges { Range }
 
@@ -18,6 +20,23 @@ TooManyValues is Shown {
 }
 
 pub fn Summary.empty() -> Summary<T> { Summary { ranges: [], count: 0 } }
+
+// Says whether none, some or all of the values match a condition, or that the ranges don't show it.
+pub fn Summary.ask(self, condition: Condition<T>) -> Answer {
+  @count_matches(condition).answer(@count)
+}
+
+// Returns the fewest and the most values that can match a condition.
+pub fn Summary.count_matches(self, condition: Condition<T>) -> MatchCount {
+  var at_least = 0, at_most = 0
+  for range in @ranges {
+    in_range = condition.count_in(range)
+    at_least += in_range.at_least
+    at_most += in_range.at_most
+  }
+
+  MatchCount { at_least, at_most }
+}
 
 // Counts a value in the range that covers it. If there's none, it adds a point and returns its
 // position.

@@ -3,7 +3,7 @@ import ./formulas { Formula }
 
 test "a condition matches just what its formula says" (formula: Formula) {
   condition = formula.condition()
-  for value in -1..=41 { expect condition.matches(value) == formula.holds(value) }
+  for value in -1..=41 { expect condition.matches(value) == formula.holds(F64(value)) }
 }
 
 test "a range includes its ends, and a backward one is empty" {

@@ -17,15 +17,16 @@ pub type Formula =
   | all_of(List<Formula>)
   | any_of(List<Formula>)
 
-pub fn Formula.holds(self, value: Int) -> Bool {
+// The value is a float so that it can lie between any two bounds.
+pub fn Formula.holds(self, value: F64) -> Bool {
   match self {
-    :below(bound) => value < bound
-    :at_most(bound) => value <= bound
-    :above(bound) => value > bound
-    :at_least(bound) => value >= bound
-    :equal_to(wanted) => value == wanted
-    :between(low, high) => low <= value <= high
-    :one_of(wanted) => ints(wanted).has(value)
+    :below(bound) => value < F64(bound)
+    :at_most(bound) => value <= F64(bound)
+    :above(bound) => value > F64(bound)
+    :at_least(bound) => value >= F64(bound)
+    :equal_to(wanted) => value == F64(wanted)
+    :between(low, high) => F64(low) <= value <= F64(high)
+    :one_of(wanted) => wanted.any(one => value == F64(one))
     :opposite(inner) => not inner.holds(value)
     :both(left, right) => left.holds(value) and right.holds(value)
     :either(left, right) => left.holds(value) or right.holds(value)
