@@ -12,3 +12,22 @@ internal fn Range.absorb(edit self, take later: Range<T>) {
   @count += later.count
   if later.high > @high { @high = later.high }
 }
+
+// Joins the parts that overlap, and part `at` with the next wherever `is_closed(at)`. The parts
+// have to be sorted by their low ends.
+pub fn join<T: Ordered + Owned + Copy>(
+  parts: [Range<T>],
+  is_closed: fn(Size) -> Bool,
+) -> List<Range<T>> {
+  var joined = List<Range<T>>()
+  for at, part in parts {
+    last = joined.size - 1
+    if at > 0 and (part.low <= joined[last].high or is_closed(at - 1)) {
+      joined[last].absorb(part)
+    } else {
+      joined.push(part)
+    }
+  }
+
+  joined
+}

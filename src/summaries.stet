@@ -61,3 +61,20 @@ internal fn Summary.close_gap(edit self, at: Size) {
   later = @ranges.remove(at + 1)
   @ranges[at].absorb(later)
 }
+
+// Closes many gaps in one pass. `is_closed` has an item for each gap.
+internal fn Summary.close_gaps(edit self, is_closed: [Bool]) {
+  require is_closed.size == @ranges.size - 1
+
+  @ranges = ranges.join(@ranges, at => is_closed[at])
+}
+
+// Takes in another summary's values. Ranges that overlap become one, since nothing says how their
+// counts would split.
+internal fn Summary.unite(edit self, other: Summary<T>) fails TooManyValues {
+  @count = @count.checked_add(other.count) else fail TooManyValues {}
+
+  var parts = @ranges + other.ranges
+  parts.sort_with((a, b) => a.low < b.low)
+  @ranges = ranges.join(parts, _ => false)
+}

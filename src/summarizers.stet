@@ -34,11 +34,37 @@ pub fn Summarizer.add_all(edit self, values: [T]) fails Unordered | TooManyValue
   for value in values { @add(value) }
 }
 
+// Adds all the values that a summary stands for, whatever capacity and measure it was made with.
+// Ranges that overlap become one, and then the narrowest gaps are closed until the rest fit. If it
+// fails, nothing has changed.
+pub fn Summarizer.merge(edit self, other: Summary<T>) fails TooManyValues {
+  @summary.unite(other)
+  excess = @summary.ranges.size - @capacity
+  if excess <= 0 { return }
+
+  // Closing a gap leaves the others as they were, so they can all be chosen at once.
+  widths = List.filled_by(@summary.ranges.size - 1, at => @width(at))
+  @summary.close_gaps(mark_narrowest(widths, excess))
+}
+
+fn mark_narrowest<Gap: Ordered>(widths: [Gap], count: Size) -> List<Bool> {
+  require count <= widths.size
+
+  var by_width = List.filled_by(widths.size, at => at)
+  by_width.sort_with((a, b) => widths[a] < widths[b])
+  var marks = List.filled(widths.size, false)
+  for at in by_width[..count] { marks[at] = true }
+  marks
+}
+
+fn Summarizer.width(self, at: Size) -> Gap {
+  @measure(@summary.ranges[at].high, @summary.ranges[at + 1].low)
+}
+
 fn Summarizer.narrowest_gap(self) -> Size {
-  ranges = @summary.ranges
-  var narrowest: Size = 0, least = @measure(ranges[0].high, ranges[1].low)
-  for at in 1..ranges.size - 1 {
-    width = @measure(ranges[at].high, ranges[at + 1].low)
+  var narrowest: Size = 0, least = @width(0)
+  for at in 1..@summary.ranges.size - 1 {
+    width = @width(at)
     if width < least { (narrowest, least) = (at, width) }
   }
 

@@ -1,5 +1,5 @@
 import covering { Summarizer, Unordered }
-import ./helpers { Few, Small, ints, is_true_of, sketch, summary_of }
+import ./helpers { Few, Small, ints, is_true_of, nonsense, sketch, summary_of }
 
 test "values stay as points while there's room" {
   expect sketch(summary_of([], 3)) == ""
@@ -46,8 +46,6 @@ test "a summary describes its values" (values: List<Small>, capacity: Few) {
   expect is_true_of(summary, ints(values))
   expect summary.ranges.size == min(capacity, Set.of(ints(values)).size)
 }
-
-fn nonsense(low: Int, high: Int) -> F64 { F64(low * 7 % 5 - high % 3).sqrt() }
 
 test "it does so even if the measure is nonsense, or NaN" (values: List<Small>, capacity: Few) {
   var summarizer = Summarizer.new(capacity, nonsense)

@@ -10,6 +10,9 @@ pub fn difference(low: Int, high: Int) -> Int {
   high - low
 }
 
+// A measure that has nothing to do with distance, and is often NaN.
+pub fn nonsense(low: Int, high: Int) -> F64 { F64(low * 7 % 5 - high % 3).sqrt() }
+
 pub fn ints(values: [Small]) -> List<Int> { values.map(value => Int(value)) }
 
 pub fn summary_of(values: [Int], capacity: Capacity) -> Summary<Int> {
