@@ -12,6 +12,8 @@ pub type Summary<T: Ordered + Owned + Copy> {
   pub readonly count: Int,
 }
 
+Summary is Equal
+
 // The number of values would no longer fit in an Int.
 pub data TooManyValues {}
 
@@ -20,6 +22,26 @@ TooManyValues is Shown {
 }
 
 pub fn Summary.empty() -> Summary<T> { Summary { ranges: [], count: 0 } }
+
+// Rebuilds a summary from its `ranges`. Returns none if no summary could have them.
+pub fn Summary.of_ranges(take saved: List<Range<T>>) -> Summary<T>? {
+  var count = 0
+  for at, range in saved {
+    if not range.is_possible() or (at > 0 and saved[at - 1].high >= range.low) { return none }
+    count = try count.checked_add(range.count)
+  }
+
+  Summary { ranges: saved, count }
+}
+
+// In JSON or bytes, a summary is written as its ranges, which are checked as they're read.
+pub Summary<T: Ordered + Owned + Copy> is StandIn {
+  rejection = "must be rising ranges that don't overlap, with counts that fit their ends"
+
+  fn stand_in(self) -> List<Range<T>> { @ranges }
+
+  fn from_stand_in(take saved: List<Range<T>>) -> Summary<T>? { Summary.of_ranges(saved) }
+}
 
 // Says whether none, some or all of the values match a condition, or that the ranges don't show it.
 pub fn Summary.ask(self, condition: Condition<T>) -> Answer {
