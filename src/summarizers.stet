@@ -10,7 +10,14 @@ pub type Summarizer<T: Ordered + Owned + Copy, Gap: Ordered + Owned + Copy> {
   pub readonly summary: Summary<T>,
   pub readonly capacity: Capacity,
   measure: fn(T, T) -> Gap,
+
+  // No open gap is narrower than this. It saves measuring them all for each value of a rising
+  // stream.
+  floor: Gap? = none,
 }
+
+// A gap that hasn't been closed.
+type Opening<Gap> { at: Size, width: Gap }
 
 // `measure(low, high)` gives the width of the gap between two values, and is only called with
 // `low < high`. Widths are just compared with each other. A poor measure makes for more answers of
@@ -22,8 +29,20 @@ pub fn Summarizer.new(capacity: Capacity, take measure: fn(T, T) -> Gap) -> Summ
 // Adds a value, and closes the narrowest gap if that makes one range too many. If it fails, nothing
 // has changed.
 pub fn Summarizer.add(edit self, value: T) fails Unordered | TooManyValues {
-  _ = @summary.insert(value)
-  if @summary.ranges.size > @capacity { @summary.close_gap(@narrowest_gap()) }
+  point = @summary.insert(value) else return
+  if @summary.ranges.size <= @capacity { return }
+
+  // The floor doesn't cover the new point's gaps. They win ties, so that the choice is the same
+  // with no floor.
+  (nearer, farther) = @openings_beside(point)
+  if @floor is some(floor) and nearer.width <= floor {
+    if farther is some(other) and other.width < floor { @floor = other.width }
+    @summary.close_gap(nearer.at)
+  } else {
+    narrowest = @narrowest_opening()
+    @summary.close_gap(if narrowest.width < nearer.width { narrowest.at } else { nearer.at })
+    if @capacity > 1 { @floor = @narrowest_opening().width }
+  }
 }
 
 // Adds the values in order. If it fails, none of them has been added.
@@ -39,11 +58,12 @@ pub fn Summarizer.add_all(edit self, values: [T]) fails Unordered | TooManyValue
 // fails, nothing has changed.
 pub fn Summarizer.merge(edit self, other: Summary<T>) fails TooManyValues {
   @summary.unite(other)
+  @floor = none
   excess = @summary.ranges.size - @capacity
   if excess <= 0 { return }
 
   // Closing a gap leaves the others as they were, so they can all be chosen at once.
-  widths = List.filled_by(@summary.ranges.size - 1, at => @width(at))
+  widths = List.filled_by(@summary.ranges.size - 1, at => @opening(at).width)
   @summary.close_gaps(mark_narrowest(widths, excess))
 }
 
@@ -57,15 +77,23 @@ fn mark_narrowest<Gap: Ordered>(widths: [Gap], count: Size) -> List<Bool> {
   marks
 }
 
-fn Summarizer.width(self, at: Size) -> Gap {
-  @measure(@summary.ranges[at].high, @summary.ranges[at + 1].low)
+fn Summarizer.opening(self, at: Size) -> Opening<Gap> {
+  Opening { at, width: @measure(@summary.ranges[at].high, @summary.ranges[at + 1].low) }
 }
 
-fn Summarizer.narrowest_gap(self) -> Size {
-  var narrowest: Size = 0, least = @width(0)
+// Returns the narrower one first. A range at either end has only one.
+fn Summarizer.openings_beside(self, at: Size) -> (Opening<Gap>, Opening<Gap>?) {
+  if at == 0 { return (@opening(at), none) }
+  if at == @summary.ranges.size - 1 { return (@opening(at - 1), none) }
+  (before, after) = (@opening(at - 1), @opening(at))
+  if after.width < before.width { (after, some(before)) } else { (before, some(after)) }
+}
+
+fn Summarizer.narrowest_opening(self) -> Opening<Gap> {
+  var narrowest = @opening(0)
   for at in 1..@summary.ranges.size - 1 {
-    width = @width(at)
-    if width < least { (narrowest, least) = (at, width) }
+    opening = @opening(at)
+    if opening.width < narrowest.width { narrowest = opening }
   }
 
   narrowest

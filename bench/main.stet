@@ -1,0 +1,53 @@
+// Times adding, merging and asking, on streams of several shapes.
+
+import covering { Capacity, Condition, Summarizer, Summary }
+import random
+import covering/gaps
+
+const stream_size = 2_000_000
+
+fn nanoseconds_each(start: MonotonicTime, count: Size) -> Int {
+  (Clock.monotonic() - start).micros() * 1000 / count
+}
+
+fn time_adding(shape: Str, values: [Int], capacity: Capacity) -> Summary<Int> {
+  var summarizer = Summarizer.new(capacity, gaps.ints)
+  start = Clock.monotonic()
+  summarizer.add_all(values)
+  Console.print("  add, {shape}: {nanoseconds_each(start, summarizer.summary.count)} ns")
+  summarizer.summary
+}
+
+fn time_merging(summary: Summary<Int>, capacity: Capacity) {
+  start = Clock.monotonic()
+  var kept = 0
+  for _ in 0..1000 {
+    var summarizer = Summarizer.new(capacity, gaps.ints)
+    summarizer.merge(summary)
+    kept += summarizer.summary.ranges.size
+  }
+
+  Console.print("  merge: {nanoseconds_each(start, 1000)} ns, into {kept / 1000} ranges")
+}
+
+fn time_asking(summary: Summary<Int>, values: [Int]) {
+  conditions = values.map(value => Condition.equal_to(value))
+  start = Clock.monotonic()
+  skips = conditions.count(condition => summary.ask(condition) == :no_match)
+  Console.print("  ask: {nanoseconds_each(start, conditions.size)} ns, with {skips} skips")
+}
+
+fn main() {
+  var rng = random.new(1)
+  scattered = List.filled_by(stream_size, _ => rng.below(1_000_000_000))
+  for capacity in [16, 64, 1024] {
+    Console.print("{capacity} ranges")
+    _ = time_adding("rising", List.filled_by(stream_size, at => at), capacity)
+    _ = time_adding("falling", List.filled_by(stream_size, at => -at), capacity)
+    _ = time_adding("rising unevenly", scattered.sorted(), capacity)
+    _ = time_adding("ever wider gaps", List.filled_by(stream_size, at => at * at), capacity)
+    summary = time_adding("scattered", scattered, capacity)
+    time_merging(summary, capacity / 2)
+    time_asking(summary, scattered[..100_000])
+  }
+}
