@@ -93,16 +93,36 @@ pub fn Condition.matches(self, value: T) -> Bool {
   order.is_ordered(value) and flipped(@starts_true, @cuts_below(value))
 }
 
-internal fn Condition.count_in(self, range: Range<T>) -> MatchCount {
-  (first, last) = (@cuts_below(range.low), @cuts_below(range.high))
+// The ranges have to be a summary's.
+internal fn Condition.count_in(self, rising: [Range<T>]) -> MatchCount {
+  var at_least = 0, at_most = 0, last: Size = 0
+  for range in rising {
+    first = @advance(last, range.low)
+    last = @advance(first, range.high)
+    in_range = @count_between(first, last, range.count)
+    at_least += in_range.at_least
+    at_most += in_range.at_most
+  }
+
+  MatchCount { at_least, at_most }
+}
+
+// Judges a range of `count` values, whose ends have `first` and `last` cuts below them.
+fn Condition.count_between(self, first: Size, last: Size, count: Int) -> MatchCount {
   if first == last {
-    count = if flipped(@starts_true, first) { range.count } else { 0 }
-    return MatchCount { at_least: count, at_most: count }
+    matching = if flipped(@starts_true, first) { count } else { 0 }
+    return MatchCount { at_least: matching, at_most: matching }
   }
 
   // The condition flips inside the range, so only the values at its two ends are known.
   ends = Int(flipped(@starts_true, first)) + Int(flipped(@starts_true, last))
-  MatchCount { at_least: ends, at_most: range.count - 2 + ends }
+  MatchCount { at_least: ends, at_most: count - 2 + ends }
+}
+
+// Counts the cuts below a value, given that `passed` of them are. Usually no more are, which saves
+// the search.
+inline fn Condition.advance(self, passed: Size, value: T) -> Size {
+  if passed < @cuts.size and @cuts[passed].is_below(value) { @cuts_below(value) } else { passed }
 }
 
 fn Condition.cuts_below(self, value: T) -> Size {

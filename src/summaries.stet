@@ -50,14 +50,7 @@ pub fn Summary.ask(self, condition: Condition<T>) -> Answer {
 
 // Returns the fewest and the most values that can match a condition.
 pub fn Summary.count_matches(self, condition: Condition<T>) -> MatchCount {
-  var at_least = 0, at_most = 0
-  for range in @ranges {
-    in_range = condition.count_in(range)
-    at_least += in_range.at_least
-    at_most += in_range.at_most
-  }
-
-  MatchCount { at_least, at_most }
+  condition.count_in(@ranges)
 }
 
 // Counts a value in the range that covers it. If there's none, it adds a point and returns its
