@@ -17,65 +17,159 @@ fn Cut.is_below(self, value: T) -> Bool {
 
 // Below the first cut the condition is `starts_true`, and it flips at each cut.
 pub type Condition<T: Ordered + Owned + Copy> { starts_true: Bool, cuts: List<Cut<T>> }
+  claim are_rising(@cuts)
 
-pub fn Condition.anything() -> Condition<T> { Condition { starts_true: true, cuts: [] } }
+pub fn Condition.anything() -> Condition<T> {
+  claim every value: T { result.matches(value) == (value == value) }
 
-pub fn Condition.nothing() -> Condition<T> { Condition { starts_true: false, cuts: [] } }
+  Condition { starts_true: true, cuts: [] }
+}
+
+pub fn Condition.nothing() -> Condition<T> {
+  claim every value: T { not result.matches(value) }
+
+  Condition { starts_true: false, cuts: [] }
+}
 
 pub fn Condition.at_least(bound: T) -> Condition<T> fails Unordered {
+  claim fails == (bound != bound)
+  claim if succeeds {
+    every value: T { result.matches(value) == (value >= bound) }
+  }
+
   order.check(bound)
   Condition { starts_true: false, cuts: [Cut { value: bound, is_after: false }] }
 }
 
 pub fn Condition.above(bound: T) -> Condition<T> fails Unordered {
+  claim fails == (bound != bound)
+  claim if succeeds {
+    every value: T { result.matches(value) == (value > bound) }
+  }
+
   order.check(bound)
   Condition { starts_true: false, cuts: [Cut { value: bound, is_after: true }] }
 }
 
-pub fn Condition.below(bound: T) -> Condition<T> fails Unordered { Condition.at_least(bound).not() }
+pub fn Condition.below(bound: T) -> Condition<T> fails Unordered {
+  claim fails == (bound != bound)
+  claim if succeeds {
+    every value: T { result.matches(value) == (value < bound) }
+  }
 
-pub fn Condition.at_most(bound: T) -> Condition<T> fails Unordered { Condition.above(bound).not() }
+  Condition.at_least(bound).not()
+}
+
+pub fn Condition.at_most(bound: T) -> Condition<T> fails Unordered {
+  claim fails == (bound != bound)
+  claim if succeeds {
+    every value: T { result.matches(value) == (value <= bound) }
+  }
+
+  Condition.above(bound).not()
+}
 
 // Includes both ends. If `low` is above `high`, nothing matches.
 pub fn Condition.between(low: T, high: T) -> Condition<T> fails Unordered {
+  claim fails == (low != low or high != high)
+  claim if succeeds {
+    every value: T { result.matches(value) == (low <= value <= high) }
+  }
+
   Condition.at_least(low).and(Condition.at_most(high))
 }
 
 pub fn Condition.equal_to(wanted: T) -> Condition<T> fails Unordered {
+  claim fails == (wanted != wanted)
+  claim if succeeds {
+    every value: T { result.matches(value) == (value == wanted) }
+  }
+
   Condition.between(wanted, wanted)
 }
 
 pub fn Condition.one_of(wanted: [T]) -> Condition<T> fails Unordered {
+  claim fails == wanted.any(value => value != value)
+  claim if succeeds {
+    every value: T { result.matches(value) == wanted.has(value) }
+  }
+
   Condition.any_of(wanted.map(value => Condition.equal_to(value)))
 }
 
 pub fn Condition.not(self) -> Condition<T> {
+  claim every value: T {
+    result.matches(value) == (value == value and not @matches(value))
+  }
+
   Condition { starts_true: not @starts_true, cuts: @cuts }
 }
 
 pub fn Condition.and(self, other: Condition<T>) -> Condition<T> {
+  claim every value: T {
+    result.matches(value) == (@matches(value) and other.matches(value))
+  }
+
   starts_true = @starts_true and other.starts_true
   var cuts = List<Cut<T>>(), ours: Size = 0, theirs: Size = 0
 
   // Passes the cuts of both in order, and keeps those at which the combination flips.
   while ours < @cuts.size or theirs < other.cuts.size {
+    invariant ours <= @cuts.size and theirs <= other.cuts.size and are_rising(cuts)
+    invariant ours == @cuts.size or every kept in cuts { kept < @cuts[ours] }
+    invariant theirs == other.cuts.size or every kept in cuts { kept < other.cuts[theirs] }
+    invariant ours == 0 or theirs == other.cuts.size or @cuts[ours - 1] < other.cuts[theirs]
+    invariant theirs == 0 or ours == @cuts.size or other.cuts[theirs - 1] < @cuts[ours]
+    invariant flipped(starts_true, cuts.size)
+      == (flipped(@starts_true, ours) and flipped(other.starts_true, theirs))
+    invariant every value: T {
+      holds(starts_true, cuts, value)
+        == (holds(@starts_true, @cuts[..ours], value)
+          and holds(other.starts_true, other.cuts[..theirs], value))
+    }
+
+    decreases @cuts.size - ours + other.cuts.size - theirs
+
     is_ours = theirs == other.cuts.size or (ours < @cuts.size and @cuts[ours] <= other.cuts[theirs])
     cut = if is_ours { @cuts[ours] } else { other.cuts[theirs] }
     if is_ours { ours += 1 }
     if theirs < other.cuts.size and other.cuts[theirs] == cut { theirs += 1 }
 
     is_true = flipped(@starts_true, ours) and flipped(other.starts_true, theirs)
+    prove every value: T {
+      if cut.is_below(value) {
+        holds(starts_true, cuts, value) == flipped(starts_true, cuts.size)
+          and holds(@starts_true, @cuts[..ours], value) == flipped(@starts_true, ours)
+          and holds(other.starts_true, other.cuts[..theirs], value)
+            == flipped(other.starts_true, theirs)
+      }
+    } by {
+      holds_by_position(starts_true, cuts, value, cuts.size)
+      holds_by_position(@starts_true, @cuts[..ours], value, ours)
+      holds_by_position(other.starts_true, other.cuts[..theirs], value, theirs)
+    }
+
     if is_true != flipped(starts_true, cuts.size) { cuts.push(cut) }
   }
 
   Condition { starts_true, cuts }
 }
 
-pub fn Condition.or(self, other: Condition<T>) -> Condition<T> { @not().and(other.not()).not() }
+pub fn Condition.or(self, other: Condition<T>) -> Condition<T> {
+  claim every value: T {
+    result.matches(value) == (@matches(value) or other.matches(value))
+  }
+
+  @not().and(other.not()).not()
+}
 
 // Combines them by halves, so a long list takes n log n steps, where a chain of `or` would take
 // n^2.
 pub fn Condition.any_of(conditions: [Condition<T>]) -> Condition<T> {
+  claim every value: T {
+    result.matches(value) == conditions.any(one => one.matches(value))
+  }
+
   decreases conditions.size
 
   if conditions.is_empty() { return Condition.nothing() }
@@ -85,11 +179,18 @@ pub fn Condition.any_of(conditions: [Condition<T>]) -> Condition<T> {
 }
 
 pub fn Condition.all_of(conditions: [Condition<T>]) -> Condition<T> {
+  claim every value: T {
+    result.matches(value) == (value == value and conditions.all(one => one.matches(value)))
+  }
+
   Condition.any_of(conditions.map(condition => condition.not())).not()
 }
 
 // Tests one value, as a search does in the batches that it can't skip. A NaN matches no condition.
 pub fn Condition.matches(self, value: T) -> Bool {
+  claim result == (value == value and holds(@starts_true, @cuts, value))
+
+  proof holds_by_position(@starts_true, @cuts, value, @cuts_below(value))
   order.is_ordered(value) and flipped(@starts_true, @cuts_below(value))
 }
 
@@ -126,7 +227,40 @@ inline fn Condition.advance(self, passed: Size, value: T) -> Size {
 }
 
 fn Condition.cuts_below(self, value: T) -> Size {
+  claim is_position(@cuts, value, result)
+
   @cuts.partition_point(cut => cut.is_below(value))
 }
 
 fn flipped(start: Bool, times: Size) -> Bool { start == (times % 2 == 0) }
+
+spec fn are_rising<T: Ordered + Owned + Copy>(cuts: [Cut<T>]) -> Bool {
+  (every cut in cuts { cut.value == cut.value }) and every j in 0..cuts.size {
+    every i in 0..j { cuts[i] < cuts[j] }
+  }
+}
+
+// Whether the cuts below a value are exactly the first `count`.
+spec fn is_position<T: Ordered + Owned + Copy>(cuts: [Cut<T>], value: T, count: Int) -> Bool {
+  0 <= count <= cuts.size and every at, cut in cuts { cut.is_below(value) == (at < count) }
+}
+
+// What a list of cuts means: each one that's below the value flips the answer.
+spec fn holds<T: Ordered + Owned + Copy>(starts_true: Bool, cuts: [Cut<T>], value: T) -> Bool {
+  last = cuts.last() else return starts_true
+  holds(starts_true, cuts[..cuts.size - 1], value) != last.is_below(value)
+}
+
+proof fn holds_by_position<T: Ordered + Owned + Copy>(
+  starts_true: Bool,
+  cuts: [Cut<T>],
+  value: T,
+  count: Int,
+) {
+  require is_position(cuts, value, count)
+  claim holds(starts_true, cuts, value) == (starts_true == (count % 2 == 0))
+
+  if cuts.size > 0 {
+    holds_by_position(starts_true, cuts[..cuts.size - 1], value, min(count, cuts.size - 1))
+  }
+}
