@@ -1,3 +1,5 @@
+part proofs/ranges
+
 import bytes { Bytes }
 import json { Json }
 
@@ -30,15 +32,74 @@ pub fn join<T: Ordered + Owned + Copy>(
   parts: [Range<T>],
   is_closed: fn(Size) -> Bool,
 ) -> List<Range<T>> {
+  proved require every part in parts { part.is_possible() }
+  proved require every j in 0..parts.size {
+    every i in 0..j { parts[i].low <= parts[j].low }
+  }
+
+  claim are_apart(result) and is_grouping(result, parts)
+  claim result.sum(range => range.count) == parts.sum(part => part.count)
+
   var joined = List<Range<T>>()
   for at, part in parts {
+    invariant are_apart(joined) and is_grouping(joined, parts[..at])
+    invariant joined.sum(range => range.count) == parts[..at].sum(range => range.count)
+    invariant (at == 0) == (joined.size == 0)
+
+    spec before = joined
     last = joined.size - 1
     if at > 0 and (part.low <= joined[last].high or is_closed(at - 1)) {
       joined[last].absorb(part)
+      proof widening_groups(before, parts[..at], part, last, joined)
     } else {
       joined.push(part)
+      proof inserting_groups(before, parts[..at], part, before.size, joined)
     }
   }
 
   joined
+}
+
+// The claims are written in these terms.
+
+// Values that a summary was given. Unlike a List, this has no limit on its size.
+pub spec data Stream<T> { values: List<T> }
+
+// The ranges are in rising order, and none overlap.
+pub spec fn are_apart<T: Ordered + Owned + Copy>(ranges: [Range<T>]) -> Bool {
+  (every range in ranges { range.is_possible() }) and every j in 0..ranges.size {
+    every i in 0..j { ranges[i].high < ranges[j].low }
+  }
+}
+
+// Every value lies within a range. Both ends of each range are among the values, and its count is
+// exactly the number of values within it.
+pub spec fn describe<T: Ordered + Owned + Copy>(ranges: [Range<T>], values: [T]) -> Bool {
+  (every value in values {
+    any range in ranges { range.low <= value <= range.high }
+  })
+    and (every range in ranges { values.has(range.low) and values.has(range.high) })
+    and every range in ranges {
+      range.count == values.count(value => range.low <= value <= range.high)
+    }
+}
+
+// Each range is made of whole parts, and no part is left out.
+pub spec fn is_grouping<T: Ordered + Owned + Copy>(ranges: [Range<T>], parts: [Range<T>]) -> Bool {
+  (every part in parts {
+    any range in ranges { range.encloses(part) }
+  })
+    and (every range in ranges {
+      any part in parts { part.low == range.low }
+    })
+    and (every range in ranges {
+      any part in parts { part.high == range.high }
+    })
+    and every range in ranges { range.count == range.count_among(parts) }
+}
+
+spec fn Range.encloses(self, part: Range<T>) -> Bool { @low <= part.low and part.high <= @high }
+
+spec fn Range.count_among(self, parts: [Range<T>]) -> Int {
+  parts.sum(part => if @encloses(part) { part.count } else { 0 })
 }

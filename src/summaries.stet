@@ -4,13 +4,15 @@
 import ./answers { Answer, MatchCount }
 import ./conditions { Condition }
 import ./order { Unordered }
-import ./ranges { Range }
+import ./ranges { Range, Stream }
 
 // The ranges are in rising order, and `count` is the number of values in all of them.
 pub type Summary<T: Ordered + Owned + Copy> {
   pub readonly ranges: List<Range<T>>,
   pub readonly count: Int,
 }
+  claim ranges.are_apart(@ranges)
+  claim @count == @ranges.sum(range => range.count)
 
 Summary is Equal
 
@@ -21,10 +23,23 @@ TooManyValues is Shown {
   fn text(self) -> LogLine { "a summary can't count more than 2^63 - 1 values" }
 }
 
-pub fn Summary.empty() -> Summary<T> { Summary { ranges: [], count: 0 } }
+// Whether this is a true summary of exactly these values. See `ranges.describe`.
+pub spec fn Summary.describes(self, values: [T]) -> Bool {
+  ranges.describe(@ranges, values) and @count == values.size
+}
+
+pub fn Summary.empty() -> Summary<T> {
+  claim result.describes([])
+
+  Summary { ranges: [], count: 0 }
+}
 
 // Rebuilds a summary from its `ranges`. Returns none if no summary could have them.
 pub fn Summary.of_ranges(take saved: List<Range<T>>) -> Summary<T>? {
+  claim (result is not none)
+    == (ranges.are_apart(old saved) and (old saved).sum(range => range.count) <= Int.max_value())
+  claim if result is some(summary) { identical(summary.ranges, old saved) }
+
   var count = 0
   for at, range in saved {
     if not range.is_possible() or (at > 0 and saved[at - 1].high >= range.low) { return none }
@@ -56,6 +71,13 @@ pub fn Summary.count_matches(self, condition: Condition<T>) -> MatchCount {
 // Counts a value in the range that covers it. If there's none, it adds a point and returns its
 // position.
 internal fn Summary.insert(edit self, value: T) -> Size? fails Unordered | TooManyValues {
+  claim fails == (value != value or old @count == Int.max_value())
+  claim if fails { identical(self, old self) }
+  claim if succeeds { @ranges.size == old @ranges.size + Int(result is not none) }
+  claim every seen: Stream<T> {
+    if succeeds and (old self).describes(seen.values) { @describes(seen.values + [value]) }
+  }
+
   order.check(value)
   @count = @count.checked_add(1) else fail TooManyValues {}
 
@@ -71,25 +93,49 @@ internal fn Summary.insert(edit self, value: T) -> Size? fails Unordered | TooMa
 
 // Joins the range at `at` with the next one.
 internal fn Summary.close_gap(edit self, at: Size) {
+  claim @ranges.size == old @ranges.size - 1
+  claim every seen: Stream<T> {
+    if (old self).describes(seen.values) { @describes(seen.values) }
+  }
+
   require at + 1 < @ranges.size
 
   later = @ranges.remove(at + 1)
   @ranges[at].absorb(later)
+  proof ranges.closing_groups(old @ranges, at, @ranges)
+  proof ranges.regrouping_describes(@ranges, old @ranges)
 }
 
 // Closes many gaps in one pass. `is_closed` has an item for each gap.
 internal fn Summary.close_gaps(edit self, is_closed: [Bool]) {
+  claim every seen: Stream<T> {
+    if (old self).describes(seen.values) { @describes(seen.values) }
+  }
+
   require is_closed.size == @ranges.size - 1
 
   @ranges = ranges.join(@ranges, at => is_closed[at])
+  proof ranges.regrouping_describes(@ranges, old @ranges)
 }
 
 // Takes in another summary's values. Ranges that overlap become one, since nothing says how their
 // counts would split.
 internal fn Summary.unite(edit self, other: Summary<T>) fails TooManyValues {
+  claim fails == (old @count + other.count > Int.max_value())
+  claim if fails { identical(self, old self) }
+  claim every ours: Stream<T> {
+    every theirs: Stream<T> {
+      if succeeds and (old self).describes(ours.values) and other.describes(theirs.values) {
+        @describes(ours.values + theirs.values)
+      }
+    }
+  }
+
   @count = @count.checked_add(other.count) else fail TooManyValues {}
 
   var parts = @ranges + other.ranges
   parts.sort_with((a, b) => a.low < b.low)
   @ranges = ranges.join(parts, _ => false)
+  proof ranges.grouping_ignores_order(@ranges, parts, old @ranges + other.ranges)
+  proof ranges.uniting_describes(@ranges, old @ranges, other.ranges)
 }

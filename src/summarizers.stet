@@ -1,6 +1,7 @@
 // Decides which gaps to close. Gap number `at` is the one between the ranges `at` and `at + 1`.
 
 import ./order { Unordered }
+import ./ranges { Stream }
 import ./summaries { Summary, TooManyValues }
 
 // The most ranges that a summary may keep. A point counts as one.
@@ -23,12 +24,22 @@ type Opening<Gap> { at: Size, width: Gap }
 // `low < high`. Widths are just compared with each other. A poor measure makes for more answers of
 // `:cannot_tell`, but never for a wrong one.
 pub fn Summarizer.new(capacity: Capacity, take measure: fn(T, T) -> Gap) -> Summarizer<T, Gap> {
+  claim result.summary.describes([]) and result.capacity == capacity
+
   Summarizer { summary: Summary.empty(), capacity, measure }
 }
 
 // Adds a value, and closes the narrowest gap if that makes one range too many. If it fails, nothing
 // has changed.
 pub fn Summarizer.add(edit self, value: T) fails Unordered | TooManyValues {
+  claim fails == (value != value or old @summary.count == Int.max_value())
+  claim if fails { identical(self, old self) }
+  claim every seen: Stream<T> {
+    if succeeds and (old @summary).describes(seen.values) {
+      @summary.describes(seen.values + [value])
+    }
+  }
+
   point = @summary.insert(value) else return
   if @summary.ranges.size <= @capacity { return }
 
@@ -47,16 +58,42 @@ pub fn Summarizer.add(edit self, value: T) fails Unordered | TooManyValues {
 
 // Adds the values in order. If it fails, none of them has been added.
 pub fn Summarizer.add_all(edit self, values: [T]) fails Unordered | TooManyValues {
+  claim fails
+    == (values.any(value => value != value) or old @summary.count + values.size > Int.max_value())
+  claim if fails { identical(self, old self) }
+  claim every seen: Stream<T> {
+    if succeeds and (old @summary).describes(seen.values) {
+      @summary.describes(seen.values + values)
+    }
+  }
+
   for value in values { order.check(value) }
   if @summary.count.checked_add(values.size) is none { fail TooManyValues {} }
 
-  for value in values { @add(value) }
+  for at, value in values {
+    invariant @summary.count == old @summary.count + at
+    invariant every seen: Stream<T> {
+      if (old @summary).describes(seen.values) { @summary.describes(seen.values + values[..at]) }
+    }
+
+    @add(value)
+  }
 }
 
 // Adds all the values that a summary stands for, whatever capacity and measure it was made with.
 // Ranges that overlap become one, and then the narrowest gaps are closed until the rest fit. If it
 // fails, nothing has changed.
 pub fn Summarizer.merge(edit self, other: Summary<T>) fails TooManyValues {
+  claim fails == (old @summary.count + other.count > Int.max_value())
+  claim if fails { identical(self, old self) }
+  claim every ours: Stream<T> {
+    every theirs: Stream<T> {
+      if succeeds and (old @summary).describes(ours.values) and other.describes(theirs.values) {
+        @summary.describes(ours.values + theirs.values)
+      }
+    }
+  }
+
   @summary.unite(other)
   @floor = none
   excess = @summary.ranges.size - @capacity
