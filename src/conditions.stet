@@ -2,9 +2,11 @@
 // from false to true or back. That's worked out once, and not again for each batch, and it lets a
 // combination be judged as a whole: "below 5 or at least 5" is plainly always true.
 
+part proofs/conditions
+
 import ./answers { MatchCount }
 import ./order { Unordered }
-import ./ranges { Range }
+import ./ranges { Range, Stream }
 
 // The place just before a value, or just after it.
 type Cut<T: Ordered + Owned + Copy> { value: T, is_after: Bool }
@@ -194,15 +196,45 @@ pub fn Condition.matches(self, value: T) -> Bool {
   order.is_ordered(value) and flipped(@starts_true, @cuts_below(value))
 }
 
-// The ranges have to be a summary's.
 internal fn Condition.count_in(self, rising: [Range<T>]) -> MatchCount {
+  proved require ranges.are_apart(rising)
+  claim every seen: Stream<T> {
+    if ranges.describe(rising, seen.values) {
+      result.at_least <= seen.values.count(value => @matches(value)) <= result.at_most
+    }
+  }
+
   var at_least = 0, at_most = 0, last: Size = 0
-  for range in rising {
+  for at, range in rising {
+    invariant if at == 0 { last == 0 } else { is_position(@cuts, rising[at - 1].high, last) }
+    invariant every seen: Stream<T> {
+      if ranges.describe(rising, seen.values) {
+        at_least <= rising[..at].sum(done => @matches_within(done, seen.values)) <= at_most
+      }
+    }
+
     first = @advance(last, range.low)
     last = @advance(first, range.high)
     in_range = @count_between(first, last, range.count)
+    prove every seen: Stream<T> {
+      if ranges.describe(rising, seen.values) {
+        in_range.at_least <= @matches_within(range, seen.values) <= in_range.at_most
+      }
+    } by {
+      bounds_for_range(self, range, seen.values, first, last)
+    }
+
     at_least += in_range.at_least
     at_most += in_range.at_most
+  }
+
+  prove every seen: Stream<T> {
+    if ranges.describe(rising, seen.values) {
+      seen.values.count(value => @matches(value))
+        == rising.sum(range => @matches_within(range, seen.values))
+    }
+  } by {
+    ranges.count_by_range(rising, seen.values, value => @matches(value))
   }
 
   MatchCount { at_least, at_most }
@@ -223,6 +255,9 @@ fn Condition.count_between(self, first: Size, last: Size, count: Int) -> MatchCo
 // Counts the cuts below a value, given that `passed` of them are. Usually no more are, which saves
 // the search.
 inline fn Condition.advance(self, passed: Size, value: T) -> Size {
+  proved require passed <= @cuts.size and every at in 0..passed { @cuts[at].is_below(value) }
+  claim is_position(@cuts, value, result)
+
   if passed < @cuts.size and @cuts[passed].is_below(value) { @cuts_below(value) } else { passed }
 }
 
@@ -249,18 +284,4 @@ spec fn is_position<T: Ordered + Owned + Copy>(cuts: [Cut<T>], value: T, count: 
 spec fn holds<T: Ordered + Owned + Copy>(starts_true: Bool, cuts: [Cut<T>], value: T) -> Bool {
   last = cuts.last() else return starts_true
   holds(starts_true, cuts[..cuts.size - 1], value) != last.is_below(value)
-}
-
-proof fn holds_by_position<T: Ordered + Owned + Copy>(
-  starts_true: Bool,
-  cuts: [Cut<T>],
-  value: T,
-  count: Int,
-) {
-  require is_position(cuts, value, count)
-  claim holds(starts_true, cuts, value) == (starts_true == (count % 2 == 0))
-
-  if cuts.size > 0 {
-    holds_by_position(starts_true, cuts[..cuts.size - 1], value, min(count, cuts.size - 1))
-  }
 }

@@ -60,11 +60,29 @@ pub Summary<T: Ordered + Owned + Copy> is StandIn {
 
 // Says whether none, some or all of the values match a condition, or that the ranges don't show it.
 pub fn Summary.ask(self, condition: Condition<T>) -> Answer {
+  // An answer is never wrong.
+  claim every seen: Stream<T> {
+    if @describes(seen.values) {
+      match result {
+        :no_match => not seen.values.any(value => condition.matches(value))
+        :all_match => seen.values.all(value => condition.matches(value))
+        :some_match => 0 < seen.values.count(value => condition.matches(value)) < seen.values.size
+        :cannot_tell => true
+      }
+    }
+  }
+
   @count_matches(condition).answer(@count)
 }
 
 // Returns the fewest and the most values that can match a condition.
 pub fn Summary.count_matches(self, condition: Condition<T>) -> MatchCount {
+  claim every seen: Stream<T> {
+    if @describes(seen.values) {
+      result.at_least <= seen.values.count(value => condition.matches(value)) <= result.at_most
+    }
+  }
+
   condition.count_in(@ranges)
 }
 

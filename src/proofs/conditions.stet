@@ -1,0 +1,97 @@
+part of conditions
+
+proof fn holds_by_position<T: Ordered + Owned + Copy>(
+  starts_true: Bool,
+  cuts: [Cut<T>],
+  value: T,
+  count: Int,
+) {
+  require is_position(cuts, value, count)
+  claim holds(starts_true, cuts, value) == (starts_true == (count % 2 == 0))
+
+  if cuts.size > 0 {
+    holds_by_position(starts_true, cuts[..cuts.size - 1], value, min(count, cuts.size - 1))
+  }
+}
+
+spec fn Condition.matches_within(self, range: Range<T>, values: [T]) -> Int {
+  values.count(value => range.low <= value <= range.high and @matches(value))
+}
+
+// With no cut inside a range, all of its values go the same way. Otherwise its ends are still
+// known.
+proof fn bounds_for_range<T: Ordered + Owned + Copy>(
+  condition: Condition<T>,
+  range: Range<T>,
+  values: [T],
+  first: Size,
+  last: Size,
+) {
+  require range.is_possible(), values.has(range.low), values.has(range.high)
+  require range.count == values.count(value => range.low <= value <= range.high)
+  require is_position(condition.cuts, range.low, first),
+    is_position(condition.cuts, range.high, last)
+
+  spec matching = condition.matches_within(range, values)
+  spec at_low = flipped(condition.starts_true, first)
+  spec at_high = flipped(condition.starts_true, last)
+  claim if first == last {
+    matching == if at_low { range.count } else { 0 }
+  }
+
+  claim if first != last {
+    0 <= matching - Int(at_low) - Int(at_high) <= range.count - 2
+  }
+
+  if first == last {
+    prove every value in values {
+      if range.low <= value <= range.high { condition.matches(value) == at_low }
+    } by {
+      holds_by_position(condition.starts_true, condition.cuts, value, first)
+    }
+  } else {
+    prove every value in values {
+      if value == range.low { condition.matches(value) == at_low }
+    } by {
+      holds_by_position(condition.starts_true, condition.cuts, value, first)
+    }
+
+    prove every value in values {
+      if value == range.high { condition.matches(value) == at_high }
+    } by {
+      holds_by_position(condition.starts_true, condition.cuts, value, last)
+    }
+
+    prove condition.cuts[min(first, last)].is_below(range.low)
+      != condition.cuts[min(first, last)].is_below(range.high)
+    ends_are_counted(range, values, value => condition.matches(value), at_low, at_high)
+  }
+}
+
+proof fn ends_are_counted<T: Ordered + Owned + Copy>(
+  range: Range<T>,
+  values: [T],
+  matches: fn(T) -> Bool,
+  at_low: Bool,
+  at_high: Bool,
+) {
+  require range.low < range.high
+  require every value in values {
+    if value == range.low { matches(value) == at_low }
+  }
+
+  require every value in values {
+    if value == range.high { matches(value) == at_high }
+  }
+
+  spec within = values.count(value => range.low <= value <= range.high)
+  spec matching = values.count(value => range.low <= value <= range.high and matches(value))
+  spec has_low = values.has(range.low)
+  spec has_high = values.has(range.high)
+  claim matching >= Int(has_low and at_low) + Int(has_high and at_high)
+  claim within - matching >= Int(has_low and not at_low) + Int(has_high and not at_high)
+
+  if values.size > 0 {
+    ends_are_counted(range, values[..values.size - 1], matches, at_low, at_high)
+  }
+}
