@@ -26,17 +26,16 @@ internal fn Range.absorb(edit self, take later: Range<T>) {
   if later.high > @high { @high = later.high }
 }
 
-// Joins the parts that overlap, and part `at` with the next wherever `is_closed(at)`. The parts
+// Joins the parts that overlap, and part `at` with the next wherever `is_closed[at]`. The parts
 // have to be sorted by their low ends.
-pub fn join<T: Ordered + Owned + Copy>(
-  parts: [Range<T>],
-  is_closed: fn(Size) -> Bool,
-) -> List<Range<T>> {
+pub fn join<T: Ordered + Owned + Copy>(parts: [Range<T>], is_closed: [Bool]) -> List<Range<T>> {
+  require is_closed.size >= parts.size - 1
   proved require every part in parts { part.is_possible() }
   proved require every j in 0..parts.size {
     every i in 0..j { parts[i].low <= parts[j].low }
   }
 
+  claim parts.is_empty() or result.size <= parts.size - is_closed[..parts.size - 1].count_of(true)
   claim are_apart(result) and is_grouping(result, parts)
   claim result.sum(range => range.count) == parts.sum(part => part.count)
 
@@ -44,11 +43,12 @@ pub fn join<T: Ordered + Owned + Copy>(
   for at, part in parts {
     invariant are_apart(joined) and is_grouping(joined, parts[..at])
     invariant joined.sum(range => range.count) == parts[..at].sum(range => range.count)
+    invariant at == 0 or joined.size <= at - is_closed[..at - 1].count_of(true)
     invariant (at == 0) == (joined.size == 0)
 
     spec before = joined
     last = joined.size - 1
-    if at > 0 and (part.low <= joined[last].high or is_closed(at - 1)) {
+    if at > 0 and (part.low <= joined[last].high or is_closed[at - 1]) {
       joined[last].absorb(part)
       proof widening_groups(before, parts[..at], part, last, joined)
     } else {

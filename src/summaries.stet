@@ -131,8 +131,9 @@ internal fn Summary.close_gaps(edit self, is_closed: [Bool]) {
   }
 
   require is_closed.size == @ranges.size - 1
+  claim @ranges.size <= old @ranges.size - is_closed.count_of(true)
 
-  @ranges = ranges.join(@ranges, at => is_closed[at])
+  @ranges = ranges.join(@ranges, is_closed)
   proof ranges.regrouping_describes(@ranges, old @ranges)
 }
 
@@ -153,7 +154,7 @@ internal fn Summary.unite(edit self, other: Summary<T>) fails TooManyValues {
 
   var parts = @ranges + other.ranges
   parts.sort_with((a, b) => a.low < b.low)
-  @ranges = ranges.join(parts, _ => false)
+  @ranges = ranges.join(parts, List.filled(parts.size, false))
   proof ranges.grouping_ignores_order(@ranges, parts, old @ranges + other.ranges)
   proof ranges.uniting_describes(@ranges, old @ranges, other.ranges)
 }

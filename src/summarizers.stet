@@ -1,5 +1,6 @@
-// Decides which gaps to close. Gap number `at` is the one between the ranges `at` and `at + 1`.
+// Decides which gaps to close.
 
+import ./openings
 import ./order { Unordered }
 import ./ranges { Stream }
 import ./summaries { Summary, TooManyValues }
@@ -16,9 +17,8 @@ pub type Summarizer<T: Ordered + Owned + Copy, Gap: Ordered + Owned + Copy> {
   // stream.
   floor: Gap? = none,
 }
-
-// A gap that hasn't been closed.
-type Opening<Gap> { at: Size, width: Gap }
+  claim @summary.ranges.size <= @capacity
+  claim every method { @capacity == old @capacity }
 
 // `measure(low, high)` gives the width of the gap between two values, and is only called with
 // `low < high`. Widths are just compared with each other. A poor measure makes for more answers of
@@ -45,14 +45,14 @@ pub fn Summarizer.add(edit self, value: T) fails Unordered | TooManyValues {
 
   // The floor doesn't cover the new point's gaps. They win ties, so that the choice is the same
   // with no floor.
-  (nearer, farther) = @openings_beside(point)
+  (nearer, farther) = openings.beside(@summary.ranges, point, @measure)
   if @floor is some(floor) and nearer.width <= floor {
     if farther is some(other) and other.width < floor { @floor = other.width }
     @summary.close_gap(nearer.at)
   } else {
-    narrowest = @narrowest_opening()
+    narrowest = openings.narrowest(@summary.ranges, @measure)
     @summary.close_gap(if narrowest.width < nearer.width { narrowest.at } else { nearer.at })
-    if @capacity > 1 { @floor = @narrowest_opening().width }
+    if @capacity > 1 { @floor = openings.narrowest(@summary.ranges, @measure).width }
   }
 }
 
@@ -100,38 +100,7 @@ pub fn Summarizer.merge(edit self, other: Summary<T>) fails TooManyValues {
   if excess <= 0 { return }
 
   // Closing a gap leaves the others as they were, so they can all be chosen at once.
-  widths = List.filled_by(@summary.ranges.size - 1, at => @opening(at).width)
-  @summary.close_gaps(mark_narrowest(widths, excess))
-}
-
-fn mark_narrowest<Gap: Ordered>(widths: [Gap], count: Size) -> List<Bool> {
-  require count <= widths.size
-
-  var by_width = List.filled_by(widths.size, at => at)
-  by_width.sort_with((a, b) => widths[a] < widths[b])
-  var marks = List.filled(widths.size, false)
-  for at in by_width[..count] { marks[at] = true }
-  marks
-}
-
-fn Summarizer.opening(self, at: Size) -> Opening<Gap> {
-  Opening { at, width: @measure(@summary.ranges[at].high, @summary.ranges[at + 1].low) }
-}
-
-// Returns the narrower one first. A range at either end has only one.
-fn Summarizer.openings_beside(self, at: Size) -> (Opening<Gap>, Opening<Gap>?) {
-  if at == 0 { return (@opening(at), none) }
-  if at == @summary.ranges.size - 1 { return (@opening(at - 1), none) }
-  (before, after) = (@opening(at - 1), @opening(at))
-  if after.width < before.width { (after, some(before)) } else { (before, some(after)) }
-}
-
-fn Summarizer.narrowest_opening(self) -> Opening<Gap> {
-  var narrowest = @opening(0)
-  for at in 1..@summary.ranges.size - 1 {
-    opening = @opening(at)
-    if opening.width < narrowest.width { narrowest = opening }
-  }
-
-  narrowest
+  widths =
+    List.filled_by(@summary.ranges.size - 1, at => openings.width(@summary.ranges, at, @measure))
+  @summary.close_gaps(openings.mark_narrowest(widths, excess))
 }

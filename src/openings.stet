@@ -1,0 +1,66 @@
+// Measures the gaps between ranges. Gap number `at` is the one between the ranges `at` and
+// `at + 1`.
+
+import ./ranges { Range }
+
+// A gap that hasn't been closed.
+pub data Opening<Gap> { at: Size, width: Gap }
+
+pub fn width<T: Ordered + Owned + Copy, Gap: Ordered + Owned + Copy>(
+  ranges: [Range<T>],
+  at: Size,
+  measure: fn(T, T) -> Gap,
+) -> Gap {
+  measure(ranges[at].high, ranges[at + 1].low)
+}
+
+// Returns the gaps beside a range, with the narrower first. A range at either end has only one.
+pub fn beside<T: Ordered + Owned + Copy, Gap: Ordered + Owned + Copy>(
+  ranges: [Range<T>],
+  at: Size,
+  measure: fn(T, T) -> Gap,
+) -> (Opening<Gap>, Opening<Gap>?) {
+  require ranges.size >= 2, at < ranges.size
+
+  if at == 0 {
+    return (Opening { at, width: width(ranges, at, measure) }, none)
+  }
+
+  before = Opening { at: at - 1, width: width(ranges, at - 1, measure) }
+  if at == ranges.size - 1 { return (before, none) }
+  after = Opening { at, width: width(ranges, at, measure) }
+  if after.width < before.width { (after, some(before)) } else { (before, some(after)) }
+}
+
+pub fn narrowest<T: Ordered + Owned + Copy, Gap: Ordered + Owned + Copy>(
+  ranges: [Range<T>],
+  measure: fn(T, T) -> Gap,
+) -> Opening<Gap> {
+  require ranges.size >= 2
+
+  var least = Opening { at: 0, width: width(ranges, 0, measure) }
+  for at in 1..ranges.size - 1 {
+    opening = Opening { at, width: width(ranges, at, measure) }
+    if opening.width < least.width { least = opening }
+  }
+
+  least
+}
+
+// Says for each gap whether it's among the `count` narrowest.
+pub fn mark_narrowest<Gap: Ordered>(widths: [Gap], count: Size) -> List<Bool> {
+  require count <= widths.size
+  claim result.size == widths.size and result.count_of(true) == count
+
+  var by_width = List.filled_by(widths.size, at => at)
+  by_width.sort_with((a, b) => widths[a] < widths[b])
+  var marks = List.filled(widths.size, false)
+  for rank in 0..count {
+    invariant marks.size == widths.size and marks.count_of(true) == rank
+    invariant every later in rank..by_width.size { not marks[by_width[later]] }
+
+    marks[by_width[rank]] = true
+  }
+
+  marks
+}
