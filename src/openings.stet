@@ -37,6 +37,8 @@ pub fn narrowest<T: Ordered + Owned + Copy, Gap: Ordered + Owned + Copy>(
   measure: fn(T, T) -> Gap,
 ) -> Opening<Gap> {
   require ranges.size >= 2
+  claim result.at < ranges.size - 1 and identical(result.width, width(ranges, result.at, measure))
+  claim none_narrower(ranges, result.width, measure)
 
   var least = Opening { at: 0, width: width(ranges, 0, measure) }
   for at in 1..ranges.size - 1 {
@@ -51,16 +53,33 @@ pub fn narrowest<T: Ordered + Owned + Copy, Gap: Ordered + Owned + Copy>(
 pub fn mark_narrowest<Gap: Ordered>(widths: [Gap], count: Size) -> List<Bool> {
   require count <= widths.size
   claim result.size == widths.size and result.count_of(true) == count
+  claim if widths.all(one => one == one) {
+    every closed in 0..widths.size {
+      every open in 0..widths.size {
+        if result[closed] and not result[open] { widths[closed] <= widths[open] }
+      }
+    }
+  }
 
   var by_width = List.filled_by(widths.size, at => at)
   by_width.sort_with((a, b) => widths[a] < widths[b])
+  prove every at in 0..widths.size { by_width.has(at) }
   var marks = List.filled(widths.size, false)
   for rank in 0..count {
     invariant marks.size == widths.size and marks.count_of(true) == rank
     invariant every later in rank..by_width.size { not marks[by_width[later]] }
+    invariant every earlier in 0..rank { marks[by_width[earlier]] }
 
     marks[by_width[rank]] = true
   }
 
   marks
+}
+
+pub spec fn none_narrower<T: Ordered + Owned + Copy, Gap: Ordered + Owned + Copy>(
+  ranges: [Range<T>],
+  limit: Gap,
+  measure: fn(T, T) -> Gap,
+) -> Bool {
+  every at in 0..ranges.size - 1 { not (measure(ranges[at].high, ranges[at + 1].low) < limit) }
 }

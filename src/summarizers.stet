@@ -18,6 +18,9 @@ pub type Summarizer<T: Ordered + Owned + Copy, Gap: Ordered + Owned + Copy> {
   floor: Gap? = none,
 }
   claim @summary.ranges.size <= @capacity
+  claim if @floor is some(floor) {
+    @summary.ranges.size == @capacity and openings.none_narrower(@summary.ranges, floor, @measure)
+  }
   claim every method { @capacity == old @capacity }
 
 // `measure(low, high)` gives the width of the gap between two values, and is only called with
@@ -38,6 +41,16 @@ pub fn Summarizer.add(edit self, value: T) fails Unordered | TooManyValues {
     if succeeds and (old @summary).describes(seen.values) {
       @summary.describes(seen.values + [value])
     }
+  }
+
+  // A gap is only closed when space has run out, and then no other is narrower.
+  claim before Summary<T>.close_gap(summary, at) {
+    summary.ranges.size > old @capacity
+      and openings.none_narrower(
+        summary.ranges,
+        openings.width(summary.ranges, at, old @measure),
+        old @measure,
+      )
   }
 
   point = @summary.insert(value) else return
