@@ -1,6 +1,7 @@
 // Measures the gaps between ranges. Gap number `at` is the one between the ranges `at` and
 // `at + 1`.
 
+import ./order
 import ./ranges { Range }
 
 // A gap that hasn't been closed.
@@ -12,6 +13,11 @@ pub fn width<T: Ordered + Owned + Copy, Gap: Ordered + Owned + Copy>(
   measure: fn(T, T) -> Gap,
 ) -> Gap {
   measure(ranges[at].high, ranges[at + 1].low)
+}
+
+// A width of NaN counts as the widest, or else it would hide narrower gaps from a search for them.
+pub fn is_narrower<Gap: Ordered>(one: Gap, other: Gap) -> Bool {
+  if order.is_ordered(other) { one < other } else { order.is_ordered(one) }
 }
 
 // Returns the gaps beside a range, with the narrower first. A range at either end has only one.
@@ -29,7 +35,7 @@ pub fn beside<T: Ordered + Owned + Copy, Gap: Ordered + Owned + Copy>(
   before = Opening { at: at - 1, width: width(ranges, at - 1, measure) }
   if at == ranges.size - 1 { return (before, none) }
   after = Opening { at, width: width(ranges, at, measure) }
-  if after.width < before.width { (after, some(before)) } else { (before, some(after)) }
+  if is_narrower(after.width, before.width) { (after, some(before)) } else { (before, some(after)) }
 }
 
 pub fn narrowest<T: Ordered + Owned + Copy, Gap: Ordered + Owned + Copy>(
@@ -43,7 +49,7 @@ pub fn narrowest<T: Ordered + Owned + Copy, Gap: Ordered + Owned + Copy>(
   var least = Opening { at: 0, width: width(ranges, 0, measure) }
   for at in 1..ranges.size - 1 {
     opening = Opening { at, width: width(ranges, at, measure) }
-    if opening.width < least.width { least = opening }
+    if is_narrower(opening.width, least.width) { least = opening }
   }
 
   least
@@ -62,7 +68,7 @@ pub fn mark_narrowest<Gap: Ordered>(widths: [Gap], count: Size) -> List<Bool> {
   }
 
   var by_width = List.filled_by(widths.size, at => at)
-  by_width.sort_with((a, b) => widths[a] < widths[b])
+  by_width.sort_with((a, b) => is_narrower(widths[a], widths[b]))
   prove every at in 0..widths.size { by_width.has(at) }
   var marks = List.filled(widths.size, false)
   for rank in 0..count {

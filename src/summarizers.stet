@@ -64,7 +64,8 @@ pub fn Summarizer.add(edit self, value: T) fails Unordered | TooManyValues {
     @summary.close_gap(nearer.at)
   } else {
     narrowest = openings.narrowest(@summary.ranges, @measure)
-    @summary.close_gap(if narrowest.width < nearer.width { narrowest.at } else { nearer.at })
+    is_elsewhere = openings.is_narrower(narrowest.width, nearer.width)
+    @summary.close_gap(if is_elsewhere { narrowest.at } else { nearer.at })
     if @capacity > 1 { @floor = openings.narrowest(@summary.ranges, @measure).width }
   }
 }

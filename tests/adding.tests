@@ -26,6 +26,18 @@ test "the caller's measure decides what's narrow" {
   expect sketch(summarizer.summary) == "1 x1, 2 x1, 1000..1100 x2"
 }
 
+fn log_ratio(low: F64, high: F64) -> F64 { (high / low).ln() }
+
+test "a gap that measures as NaN is the last to close" {
+  var summarizer = Summarizer.new(3, log_ratio)
+  summarizer.add_all([-1.0, 10.0, 11.0, 1000.0])
+  expect sketch(summarizer.summary) == "-1 x1, 10..11 x2, 1000 x1"
+
+  var smaller = Summarizer.new(2, log_ratio)
+  smaller.merge(summarizer.summary)
+  expect sketch(smaller.summary) == "-1 x1, 10..1000 x3"
+}
+
 test "a NaN is refused, along with the rest of its batch" {
   var summarizer = Summarizer.new(3, ratio)
   summarizer.add(1.0)
