@@ -12,12 +12,14 @@ pub fn width<T: Ordered + Owned + Copy, Gap: Ordered + Owned + Copy>(
   at: Size,
   measure: fn(T, T) -> Gap,
 ) -> Gap {
+  require at + 1 < ranges.size
+
   measure(ranges[at].high, ranges[at + 1].low)
 }
 
 // A width of NaN counts as the widest, or else it would hide narrower gaps from a search for them.
 pub fn is_narrower<Gap: Ordered>(one: Gap, other: Gap) -> Bool {
-  if order.is_ordered(other) { one < other } else { order.is_ordered(one) }
+  order.is_ordered(one) and (one < other or not order.is_ordered(other))
 }
 
 // Returns the gaps beside a range, with the narrower first. A range at either end has only one.
@@ -48,6 +50,9 @@ pub fn narrowest<T: Ordered + Owned + Copy, Gap: Ordered + Owned + Copy>(
 
   var least = Opening { at: 0, width: width(ranges, 0, measure) }
   for at in 1..ranges.size - 1 {
+    invariant least.at < at and identical(least.width, width(ranges, least.at, measure))
+    invariant none_narrower(ranges[..at + 1], least.width, measure)
+
     opening = Opening { at, width: width(ranges, at, measure) }
     if is_narrower(opening.width, least.width) { least = opening }
   }
@@ -82,10 +87,14 @@ pub fn mark_narrowest<Gap: Ordered>(widths: [Gap], count: Size) -> List<Bool> {
   marks
 }
 
+// Every gap is at least `limit` wide, or is NaN.
 pub spec fn none_narrower<T: Ordered + Owned + Copy, Gap: Ordered + Owned + Copy>(
   ranges: [Range<T>],
   limit: Gap,
   measure: fn(T, T) -> Gap,
 ) -> Bool {
-  every at in 0..ranges.size - 1 { not (measure(ranges[at].high, ranges[at + 1].low) < limit) }
+  every at in 0..ranges.size - 1 {
+    gap = measure(ranges[at].high, ranges[at + 1].low)
+    limit <= gap or gap != gap
+  }
 }
