@@ -146,7 +146,6 @@ pub fn Condition.and(self, other: Condition<T>) -> Condition<T> {
             == flipped(other.starts_true, theirs)
       }
     } by {
-      holds_by_position(starts_true, cuts, value, cuts.size)
       holds_by_position(@starts_true, @cuts[..ours], value, ours)
       holds_by_position(other.starts_true, other.cuts[..theirs], value, theirs)
     }

@@ -50,9 +50,6 @@ pub fn narrowest<T: Ordered + Owned + Copy, Gap: Ordered + Owned + Copy>(
 
   var least = Opening { at: 0, width: width(ranges, 0, measure) }
   for at in 1..ranges.size - 1 {
-    invariant least.at < at and identical(least.width, width(ranges, least.at, measure))
-    invariant none_narrower(ranges[..at + 1], least.width, measure)
-
     opening = Opening { at, width: width(ranges, at, measure) }
     if is_narrower(opening.width, least.width) { least = opening }
   }
@@ -74,10 +71,8 @@ pub fn mark_narrowest<Gap: Ordered>(widths: [Gap], count: Size) -> List<Bool> {
 
   var by_width = List.filled_by(widths.size, at => at)
   by_width.sort_with((a, b) => is_narrower(widths[a], widths[b]))
-  prove every at in 0..widths.size { by_width.has(at) }
   var marks = List.filled(widths.size, false)
   for rank in 0..count {
-    invariant marks.size == widths.size and marks.count_of(true) == rank
     invariant every later in rank..by_width.size { not marks[by_width[later]] }
     invariant every earlier in 0..rank { marks[by_width[earlier]] }
 

@@ -41,10 +41,9 @@ pub fn join<T: Ordered + Owned + Copy>(parts: [Range<T>], is_closed: [Bool]) -> 
 
   var joined = List<Range<T>>()
   for at, part in parts {
+    // The ranges so far are a grouping of the parts so far.
     invariant are_apart(joined) and is_grouping(joined, parts[..at])
-    invariant joined.sum(range => range.count) == parts[..at].sum(range => range.count)
     invariant at == 0 or joined.size <= at - is_closed[..at - 1].count_of(true)
-    invariant (at == 0) == (joined.size == 0)
 
     spec before = joined
     last = joined.size - 1

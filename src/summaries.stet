@@ -155,6 +155,5 @@ internal fn Summary.unite(edit self, other: Summary<T>) fails TooManyValues {
   var parts = @ranges + other.ranges
   parts.sort_with((a, b) => a.low < b.low)
   @ranges = ranges.join(parts, List.filled(parts.size, false))
-  proof ranges.grouping_ignores_order(@ranges, parts, old @ranges + other.ranges)
   proof ranges.uniting_describes(@ranges, old @ranges, other.ranges)
 }

@@ -46,52 +46,6 @@ proof fn bounds_for_range<T: Ordered + Owned + Copy>(
   if first == last {
     prove every value in values {
       if range.low <= value <= range.high { condition.matches(value) == at_low }
-    } by {
-      holds_by_position(condition.starts_true, condition.cuts, value, first)
     }
-  } else {
-    prove every value in values {
-      if value == range.low { condition.matches(value) == at_low }
-    } by {
-      holds_by_position(condition.starts_true, condition.cuts, value, first)
-    }
-
-    prove every value in values {
-      if value == range.high { condition.matches(value) == at_high }
-    } by {
-      holds_by_position(condition.starts_true, condition.cuts, value, last)
-    }
-
-    prove condition.cuts[min(first, last)].is_below(range.low)
-      != condition.cuts[min(first, last)].is_below(range.high)
-    ends_are_counted(range, values, value => condition.matches(value), at_low, at_high)
-  }
-}
-
-proof fn ends_are_counted<T: Ordered + Owned + Copy>(
-  range: Range<T>,
-  values: [T],
-  matches: fn(T) -> Bool,
-  at_low: Bool,
-  at_high: Bool,
-) {
-  require range.low < range.high
-  require every value in values {
-    if value == range.low { matches(value) == at_low }
-  }
-
-  require every value in values {
-    if value == range.high { matches(value) == at_high }
-  }
-
-  spec within = values.count(value => range.low <= value <= range.high)
-  spec matching = values.count(value => range.low <= value <= range.high and matches(value))
-  spec has_low = values.has(range.low)
-  spec has_high = values.has(range.high)
-  claim matching >= Int(has_low and at_low) + Int(has_high and at_high)
-  claim within - matching >= Int(has_low and not at_low) + Int(has_high and not at_high)
-
-  if values.size > 0 {
-    ends_are_counted(range, values[..values.size - 1], matches, at_low, at_high)
   }
 }

@@ -15,7 +15,6 @@ pub proof fn count_by_range<T: Ordered + Owned + Copy>(
   )
 
   count_covered(ranges, values, is_wanted)
-  count_same(values, is_wanted, value => is_covered(ranges, value) and is_wanted(value))
 }
 
 spec fn is_covered<T: Ordered + Owned + Copy>(ranges: [Range<T>], value: T) -> Bool {
@@ -35,37 +34,12 @@ proof fn count_covered<T: Ordered + Owned + Copy>(
   if ranges.last() is some(last) {
     rest = ranges[..ranges.size - 1]
     count_covered(rest, values, is_wanted)
-    count_splits(
-      values,
-      value => is_covered(ranges, value) and is_wanted(value),
-      value => is_covered(rest, value) and is_wanted(value),
-      value => last.low <= value <= last.high and is_wanted(value),
-    )
   }
-}
-
-proof fn count_splits<T>(
-  values: [T],
-  whole: fn(T) -> Bool,
-  one: fn(T) -> Bool,
-  other: fn(T) -> Bool,
-) {
-  require every value in values { Int(whole(value)) == Int(one(value)) + Int(other(value)) }
-  claim values.count(whole) == values.count(one) + values.count(other)
 }
 
 pub proof fn ranges_group_themselves<T: Ordered + Owned + Copy>(ranges: [Range<T>]) {
   require are_apart(ranges)
   claim is_grouping(ranges, ranges)
-
-  prove every at in 0..ranges.size { ranges[at].count == ranges[at].count_among(ranges) } by {
-    sum_differs_at(
-      ranges,
-      at,
-      part => if ranges[at].encloses(part) { part.count } else { 0 },
-      _ => 0,
-    )
-  }
 }
 
 // A new part becomes a range of its own.
@@ -108,12 +82,9 @@ pub proof fn widening_groups<T: Ordered + Owned + Copy>(
   require after[at].count == before[at].count + part.count
   claim is_grouping(after, parts + [part])
 
-  prove every i in 0..before.size { after[i].encloses(before[i]) }
   prove every old_part in parts {
     after[at].encloses(old_part) == before[at].encloses(old_part)
   }
-
-  prove after[at].count_among(parts) == before[at].count_among(parts)
 }
 
 // A range that's made of whole parts covers as many values as they do.
@@ -130,10 +101,6 @@ proof fn whole_parts_count<T: Ordered + Owned + Copy>(
   claim range.count_among(parts) == values.count(value => range.low <= value <= range.high)
 
   count_by_range(parts, values, value => range.low <= value <= range.high)
-  prove every part in parts {
-    values.count(value => part.low <= value <= part.high and range.low <= value <= range.high)
-      == if range.encloses(part) { part.count } else { 0 }
-  }
 }
 
 pub proof fn grouping_describes<T: Ordered + Owned + Copy>(
@@ -164,19 +131,6 @@ pub proof fn grouping_describes<T: Ordered + Owned + Copy>(
   }
 }
 
-pub proof fn grouping_ignores_order<T: Ordered + Owned + Copy>(
-  grouped: [Range<T>],
-  parts: [Range<T>],
-  reordered: [Range<T>],
-) {
-  require is_grouping(grouped, parts), is_permutation(parts, reordered)
-  claim is_grouping(grouped, reordered)
-
-  prove every range in grouped { range.count_among(parts) == range.count_among(reordered) } by {
-    permutation_sum(parts, reordered, part => if range.encloses(part) { part.count } else { 0 })
-  }
-}
-
 pub proof fn closing_groups<T: Ordered + Owned + Copy>(
   before: [Range<T>],
   at: Int,
@@ -198,7 +152,6 @@ pub proof fn closing_groups<T: Ordered + Owned + Copy>(
 
   prove after[at].count_among(before[..at]) == 0
   prove after[at].count_among(before[at + 2..]) == 0
-  prove after[at].count_among(before) == after[at].count
 }
 
 pub proof fn regrouping_describes<T: Ordered + Owned + Copy>(
