@@ -12,9 +12,6 @@ Range<T: Ordered + Owned + Copy + Bytes<For>> is Bytes
 // Whether all of the range's values are equal.
 pub fn Range.is_point(self) -> Bool { @low == @high }
 
-// Whether a value lies within the range. It needn't have been seen.
-pub fn Range.covers(self, value: T) -> Bool { @low <= value <= @high }
-
 // Whether some values could have made this range. A NaN at either end makes it false.
 internal fn Range.is_possible(self) -> Bool {
   (@low == @high and @count >= 1) or (@low < @high and @count >= 2)
