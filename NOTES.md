@@ -16,3 +16,13 @@
 4. An answer of none, some or all is never wrong, so a search never skips a batch that it needs.
 5. A summary never has more ranges than I allowed.
 6. A gap is only closed when space runs out, and then it's the narrowest.
+
+## Other rules
+- Any two values are taken to have others between them. So "above 3 and below 4" may get
+  `:cannot_tell`, though no Int is both.
+- A merge joins ranges that overlap even if there's room, since nothing says how their counts split.
+- A closed gap never reopens, so the ranges depend on the order of the adds and merges.
+- Of equally narrow gaps, one beside the value that's being added closes first, and then the lowest.
+- A gap that measures as NaN counts as the widest.
+- Making a condition from a NaN fails with `Unordered`, and a NaN matches no condition, even a `not`.
+- 0.0 and -0.0 are the same value, and texts are ordered by their bytes.
