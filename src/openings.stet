@@ -13,6 +13,7 @@ pub fn width<T: Ordered + Owned + Copy, Gap: Ordered + Owned + Copy>(
   measure: fn(T, T) -> Gap,
 ) -> Gap {
   require at + 1 < ranges.size
+  claim identical(result, measure(ranges[at].high, ranges[at + 1].low))
 
   measure(ranges[at].high, ranges[at + 1].low)
 }

@@ -14,6 +14,8 @@ pub fn Range.is_point(self) -> Bool { @low == @high }
 
 // Whether some values could have made this range. A NaN at either end makes it false.
 internal fn Range.is_possible(self) -> Bool {
+  claim result == (@low <= @high and @count > Int(@low != @high))
+
   (@low == @high and @count >= 1) or (@low < @high and @count >= 2)
 }
 

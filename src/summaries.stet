@@ -91,6 +91,10 @@ pub fn Summary.count_matches(self, condition: Condition<T>) -> MatchCount {
 internal fn Summary.insert(edit self, value: T) -> Size? fails Unordered | TooManyValues {
   claim fails == (value != value or old @count == Int.max_value())
   claim if fails { identical(self, old self) }
+  claim if succeeds {
+    (result is none) == (old @ranges).any(range => range.low <= value <= range.high)
+  }
+
   claim if succeeds { @ranges.size == old @ranges.size + Int(result is not none) }
   claim every seen: Stream<T> {
     if succeeds and (old self).describes(seen.values) { @describes(seen.values + [value]) }
@@ -112,6 +116,7 @@ internal fn Summary.insert(edit self, value: T) -> Size? fails Unordered | TooMa
 // Joins the range at `at` with the next one.
 internal fn Summary.close_gap(edit self, at: Size) {
   claim @ranges.size == old @ranges.size - 1
+  claim @ranges[at].low == (old @ranges)[at].low and @ranges[at].high == (old @ranges)[at + 1].high
   claim every seen: Stream<T> {
     if (old self).describes(seen.values) { @describes(seen.values) }
   }

@@ -14,6 +14,12 @@ test "the narrowest gap is closed even if it's far from the new value" {
   expect sketch(summary_of([1, 3, 50, 100], 3)) == "1..3 x2, 50 x1, 100 x1"
 }
 
+test "of equal gaps, one beside the new value closes first, and then the lowest" {
+  expect sketch(summary_of([0, 10, 20, 30], 3)) == "0 x1, 10 x1, 20..30 x2"
+  expect sketch(summary_of([0, 10, 30, 20], 3)) == "0 x1, 10..20 x2, 30 x1"
+  expect sketch(summary_of([0, 10, 20, 99], 3)) == "0..10 x2, 20 x1, 99 x1"
+}
+
 test "one range is the minimum and the maximum" {
   expect sketch(summary_of([5, -3, 9, 0], 1)) == "-3..9 x4"
 }
