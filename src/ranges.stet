@@ -2,6 +2,7 @@ part proofs/ranges
 
 import bytes { Bytes }
 import json { Json }
+import ./order
 
 // Stands for `count` values from `low` to `high`. Both ends are among those values.
 pub data Range<T: Ordered + Owned + Copy> { low: T, high: T, count: Int }
@@ -12,11 +13,15 @@ Range<T: Ordered + Owned + Copy + Bytes<For>> is Bytes
 // Whether all of the range's values are equal.
 pub fn Range.is_point(self) -> Bool { @low == @high }
 
-// Whether some values could have made this range. A NaN at either end makes it false.
+// Whether some values could have made this range. `<` alone wouldn't rule out a NaN inside an end,
+// since (0, NaN) < (1, 0).
 internal fn Range.is_possible(self) -> Bool {
-  claim result == (@low <= @high and @count > Int(@low != @high))
+  claim result
+    == (@low == @low and @high == @high and @low <= @high and @count > Int(@low != @high))
 
-  (@low == @high and @count >= 1) or (@low < @high and @count >= 2)
+  order.is_ordered(@low)
+    and order.is_ordered(@high)
+    and ((@low == @high and @count >= 1) or (@low < @high and @count >= 2))
 }
 
 // Takes in the values of a range that starts no earlier.

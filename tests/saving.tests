@@ -47,3 +47,9 @@ test "so is a range that ends in a NaN" {
   (low, high) = each((nan, 1.0), (1.0, nan), (nan, nan))
   expect Summary.of_ranges([Range { low, high, count: 2 }]) is none
 }
+
+test "so is one with a NaN inside an end" {
+  nan = 0.0 / 0.0
+  (low, high) = each(((0, nan), (1, 0.0)), ((0, 0.0), (1, nan)))
+  expect Summary.of_ranges([Range { low, high, count: 2 }]) is none
+}
