@@ -99,4 +99,4 @@ These are only tested:
   they leave it open. NOTES.md has one exception, for neighboring Ints.
 - The ready-made measures, and reading back JSON and bytes.
 
-Some indexes and sums are checked at run time, and not proved to be in range.
+Some indexes and sums, and the order of a condition's bounds, are checked at run time.

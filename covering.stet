@@ -1,5 +1,9 @@
 // Summarizes a stream of ordered values as a few ranges, so that a search can safely skip whole
 // batches.
+//
+// No type here has a claim on its values, and no function has a `proved require`. Each importer
+// would have to prove those again for their own types, which takes minutes and can fail. So the
+// calls claim that they keep `is_valid` or `describes` instead.
 
 pub module
 

@@ -19,7 +19,9 @@ fn Cut.is_below(self, value: T) -> Bool {
 
 // Below the first cut the condition is `starts_true`, and it flips at each cut.
 pub type Condition<T: Ordered + Owned + Copy> { starts_true: Bool, cuts: List<Cut<T>> }
-  claim are_rising(@cuts)
+  where every at, cut in cuts {
+    order.is_ordered(cut.value) and (at == 0 or cuts[at - 1] < cut)
+  }
 
 pub fn Condition.anything() -> Condition<T> {
   claim every value: T { result.matches(value) == (value == value) }
@@ -112,6 +114,11 @@ pub fn Condition.and(self, other: Condition<T>) -> Condition<T> {
     result.matches(value) == (@matches(value) and other.matches(value))
   }
 
+  proof {
+    cuts_rise(self)
+    cuts_rise(other)
+  }
+
   starts_true = @starts_true and other.starts_true
   var cuts = List<Cut<T>>(), ours: Size = 0, theirs: Size = 0
 
@@ -196,18 +203,23 @@ pub fn Condition.matches(self, value: T) -> Bool {
 }
 
 internal fn Condition.count_in(self, rising: [Range<T>]) -> MatchCount {
-  proved require ranges.are_apart(rising)
+  spec is_apart = ranges.are_apart(rising)
   claim every seen: Stream<T> {
-    if ranges.describe(rising, seen.values) {
+    if is_apart and ranges.describe(rising, seen.values) {
       result.at_least <= seen.values.count(value => @matches(value)) <= result.at_most
     }
   }
 
   var at_least = 0, at_most = 0, last: Size = 0
   for at, range in rising {
-    invariant if at == 0 { last == 0 } else { is_position(@cuts, rising[at - 1].high, last) }
+    invariant if at == 0 {
+      last == 0
+    } else if is_apart {
+      is_position(@cuts, rising[at - 1].high, last)
+    }
+
     invariant every seen: Stream<T> {
-      if ranges.describe(rising, seen.values) {
+      if is_apart and ranges.describe(rising, seen.values) {
         at_least <= rising[..at].sum(done => @matches_within(done, seen.values)) <= at_most
       }
     }
@@ -216,7 +228,7 @@ internal fn Condition.count_in(self, rising: [Range<T>]) -> MatchCount {
     last = @advance(first, range.high)
     in_range = @count_between(first, last, range.count)
     prove every seen: Stream<T> {
-      if ranges.describe(rising, seen.values) {
+      if is_apart and ranges.describe(rising, seen.values) {
         in_range.at_least <= @matches_within(range, seen.values) <= in_range.at_most
       }
     } by {
@@ -228,7 +240,7 @@ internal fn Condition.count_in(self, rising: [Range<T>]) -> MatchCount {
   }
 
   prove every seen: Stream<T> {
-    if ranges.describe(rising, seen.values) {
+    if is_apart and ranges.describe(rising, seen.values) {
       seen.values.count(value => @matches(value))
         == rising.sum(range => @matches_within(range, seen.values))
     }
@@ -254,8 +266,9 @@ fn Condition.count_between(self, first: Size, last: Size, count: Int) -> MatchCo
 // Counts the cuts below a value, given that `passed` of them are. Usually no more are, which saves
 // the search.
 inline fn Condition.advance(self, passed: Size, value: T) -> Size {
-  proved require passed <= @cuts.size and every at in 0..passed { @cuts[at].is_below(value) }
-  claim is_position(@cuts, value, result)
+  claim if passed <= @cuts.size and @cuts[..passed].all(cut => cut.is_below(value)) {
+    is_position(@cuts, value, result)
+  }
 
   if passed < @cuts.size and @cuts[passed].is_below(value) { @cuts_below(value) } else { passed }
 }
@@ -263,6 +276,7 @@ inline fn Condition.advance(self, passed: Size, value: T) -> Size {
 fn Condition.cuts_below(self, value: T) -> Size {
   claim is_position(@cuts, value, result)
 
+  proof cuts_rise(self)
   @cuts.partition_point(cut => cut.is_below(value))
 }
 

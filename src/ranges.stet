@@ -34,29 +34,30 @@ internal fn Range.absorb(edit self, take later: Range<T>) {
 // have to be sorted by their low ends.
 pub fn join<T: Ordered + Owned + Copy>(parts: [Range<T>], is_closed: [Bool]) -> List<Range<T>> {
   require is_closed.size >= parts.size - 1
-  proved require every part in parts { part.is_possible() }
-  proved require every j in 0..parts.size {
+  spec is_sorted = (every part in parts { part.is_possible() }) and every j in 0..parts.size {
     every i in 0..j { parts[i].low <= parts[j].low }
   }
 
-  claim parts.is_empty() or result.size <= parts.size - is_closed[..parts.size - 1].count_of(true)
-  claim are_apart(result) and is_grouping(result, parts)
+  claim if is_sorted { are_apart(result) and is_grouping(result, parts) }
   claim result.sum(range => range.count) == parts.sum(part => part.count)
+  claim parts.is_empty() or result.size <= parts.size - is_closed[..parts.size - 1].count_of(true)
 
   var joined = List<Range<T>>()
   for at, part in parts {
     // The ranges so far are a grouping of the parts so far.
-    invariant are_apart(joined) and is_grouping(joined, parts[..at])
+    invariant if is_sorted { are_apart(joined) and is_grouping(joined, parts[..at]) }
     invariant at == 0 or joined.size <= at - is_closed[..at - 1].count_of(true)
 
     spec before = joined
     last = joined.size - 1
     if at > 0 and (part.low <= joined[last].high or is_closed[at - 1]) {
       joined[last].absorb(part)
-      proof widening_groups(before, parts[..at], part, last, joined)
+      proof if is_sorted { widening_groups(before, parts[..at], part, last, joined) }
     } else {
       joined.push(part)
-      proof inserting_groups(before, parts[..at], part, before.size, joined)
+      proof if is_sorted {
+        inserting_groups(before, parts[..at], part, before.size, joined)
+      }
     }
   }
 

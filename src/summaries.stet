@@ -10,9 +10,10 @@ import ./ranges { Range, Stream }
 pub type Summary<T: Ordered + Owned + Copy> {
   pub readonly ranges: List<Range<T>>,
   pub readonly count: Int,
-}
-  claim ranges.are_apart(@ranges)
-  claim @count == @ranges.sum(range => range.count)
+} where count >= 0
+  claim every method except [unite] {
+    if (old self).is_valid() { @is_valid() }
+  }
 
 Summary is Equal
 
@@ -23,9 +24,13 @@ TooManyValues is Shown {
   fn text(self) -> LogLine { "a summary can't count more than 2^63 - 1 values" }
 }
 
+pub spec fn Summary.is_valid(self) -> Bool {
+  ranges.are_apart(@ranges) and @count == @ranges.sum(range => range.count)
+}
+
 // Whether this is a true summary of exactly these values. See `ranges.describe`.
 pub spec fn Summary.describes(self, values: [T]) -> Bool {
-  ranges.describe(@ranges, values) and @count == values.size
+  @is_valid() and ranges.describe(@ranges, values) and @count == values.size
 }
 
 pub fn Summary.empty() -> Summary<T> {
@@ -38,7 +43,7 @@ pub fn Summary.empty() -> Summary<T> {
 pub fn Summary.of_ranges(take saved: List<Range<T>>) -> Summary<T>? {
   claim (result is not none)
     == (ranges.are_apart(old saved) and (old saved).sum(range => range.count) <= Int.max_value())
-  claim if result is some(summary) { identical(summary.ranges, old saved) }
+  claim if result is some(summary) { summary.is_valid() and identical(summary.ranges, old saved) }
 
   var count = 0
   for at, range in saved {
@@ -91,7 +96,7 @@ pub fn Summary.count_matches(self, condition: Condition<T>) -> MatchCount {
 internal fn Summary.insert(edit self, value: T) -> Size? fails Unordered | TooManyValues {
   claim fails == (value != value or old @count == Int.max_value())
   claim if fails { identical(self, old self) }
-  claim if succeeds {
+  claim if succeeds and (old self).is_valid() {
     (result is none) == (old @ranges).any(range => range.low <= value <= range.high)
   }
 
@@ -116,7 +121,10 @@ internal fn Summary.insert(edit self, value: T) -> Size? fails Unordered | TooMa
 // Joins the range at `at` with the next one.
 internal fn Summary.close_gap(edit self, at: Size) {
   claim @ranges.size == old @ranges.size - 1
-  claim @ranges[at].low == (old @ranges)[at].low and @ranges[at].high == (old @ranges)[at + 1].high
+  claim if (old self).is_valid() {
+    @ranges[at].low == (old @ranges)[at].low and @ranges[at].high == (old @ranges)[at + 1].high
+  }
+
   claim every seen: Stream<T> {
     if (old self).describes(seen.values) { @describes(seen.values) }
   }
@@ -125,8 +133,10 @@ internal fn Summary.close_gap(edit self, at: Size) {
 
   later = @ranges.remove(at + 1)
   @ranges[at].absorb(later)
-  proof ranges.closing_groups(old @ranges, at, @ranges)
-  proof ranges.regrouping_describes(@ranges, old @ranges)
+  proof if (old self).is_valid() {
+    ranges.closing_groups(old @ranges, at, @ranges)
+    ranges.regrouping_describes(@ranges, old @ranges)
+  }
 }
 
 // Closes many gaps in one pass. `is_closed` has an item for each gap.
@@ -139,7 +149,7 @@ internal fn Summary.close_gaps(edit self, is_closed: [Bool]) {
   claim @ranges.size <= old @ranges.size - is_closed.count_of(true)
 
   @ranges = ranges.join(@ranges, is_closed)
-  proof ranges.regrouping_describes(@ranges, old @ranges)
+  proof if (old self).is_valid() { ranges.regrouping_describes(@ranges, old @ranges) }
 }
 
 // Takes in another summary's values. Ranges that overlap become one, since nothing says how their
@@ -147,6 +157,7 @@ internal fn Summary.close_gaps(edit self, is_closed: [Bool]) {
 internal fn Summary.unite(edit self, other: Summary<T>) fails TooManyValues {
   claim fails == (old @count + other.count > Int.max_value())
   claim if fails { identical(self, old self) }
+  claim if (old self).is_valid() and other.is_valid() { @is_valid() }
   claim every ours: Stream<T> {
     every theirs: Stream<T> {
       if succeeds and (old self).describes(ours.values) and other.describes(theirs.values) {
@@ -160,5 +171,7 @@ internal fn Summary.unite(edit self, other: Summary<T>) fails TooManyValues {
   var parts = @ranges + other.ranges
   parts.sort_with((a, b) => a.low < b.low)
   @ranges = ranges.join(parts, List.filled(parts.size, false))
-  proof ranges.uniting_describes(@ranges, old @ranges, other.ranges)
+  proof if (old self).is_valid() and other.is_valid() {
+    ranges.uniting_describes(@ranges, old @ranges, other.ranges)
+  }
 }

@@ -17,17 +17,25 @@ pub type Summarizer<T: Ordered + Owned + Copy, Gap: Ordered + Owned + Copy> {
   // stream.
   floor: Gap? = none,
 }
-  claim @summary.ranges.size <= @capacity
-  claim if @floor is some(floor) {
-    @summary.ranges.size == @capacity and openings.none_narrower(@summary.ranges, floor, @measure)
-  }
   claim every method { @capacity == old @capacity }
+  claim every method except [merge] {
+    if (old self).is_valid() { @is_valid() }
+  }
+
+// This holds of every summarizer.
+pub spec fn Summarizer.is_valid(self) -> Bool {
+  @summary.is_valid()
+    and @summary.ranges.size <= @capacity
+    and if @floor is some(floor) {
+      @summary.ranges.size == @capacity and openings.none_narrower(@summary.ranges, floor, @measure)
+    }
+}
 
 // `measure(low, high)` gives the width of the gap between two values, and is only called with
 // `low < high`. Widths are just compared with each other. A poor measure makes for more answers of
 // `:cannot_tell`, but never for a wrong one.
 pub fn Summarizer.new(capacity: Capacity, take measure: fn(T, T) -> Gap) -> Summarizer<T, Gap> {
-  claim result.summary.describes([]) and result.capacity == capacity
+  claim result.is_valid() and result.summary.describes([]) and result.capacity == capacity
 
   Summarizer { summary: Summary.empty(), capacity, measure }
 }
@@ -45,12 +53,11 @@ pub fn Summarizer.add(edit self, value: T) fails Unordered | TooManyValues {
 
   // A gap is only closed when space has run out, and then no other is narrower.
   claim before Summary<T>.close_gap(summary, at) {
-    summary.ranges.size > old @capacity
-      and openings.none_narrower(
-        summary.ranges,
-        openings.width(summary.ranges, at, old @measure),
-        old @measure,
-      )
+    if (old self).is_valid() {
+      closed = openings.width(summary.ranges, at, old @measure)
+      summary.ranges.size > old @capacity
+        and openings.none_narrower(summary.ranges, closed, old @measure)
+    }
   }
 
   point = @summary.insert(value) else return
@@ -100,6 +107,7 @@ pub fn Summarizer.add_all(edit self, values: [T]) fails Unordered | TooManyValue
 pub fn Summarizer.merge(edit self, other: Summary<T>) fails TooManyValues {
   claim fails == (old @summary.count + other.count > Int.max_value())
   claim if fails { identical(self, old self) }
+  claim if (old self).is_valid() and other.is_valid() { @is_valid() }
   claim every ours: Stream<T> {
     every theirs: Stream<T> {
       if succeeds and (old @summary).describes(ours.values) and other.describes(theirs.values) {

@@ -1,5 +1,9 @@
 part of conditions
 
+proof fn cuts_rise<T: Ordered + Owned + Copy>(condition: Condition<T>) {
+  claim are_rising(condition.cuts)
+}
+
 proof fn holds_by_position<T: Ordered + Owned + Copy>(
   starts_true: Bool,
   cuts: [Cut<T>],
