@@ -276,7 +276,6 @@ inline fn Condition.advance(self, passed: Size, value: T) -> Size {
 fn Condition.cuts_below(self, value: T) -> Size {
   claim is_position(@cuts, value, result)
 
-  proof cuts_rise(self)
   @cuts.partition_point(cut => cut.is_below(value))
 }
 

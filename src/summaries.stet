@@ -120,6 +120,7 @@ internal fn Summary.insert(edit self, value: T) -> Size? fails Unordered | TooMa
 
 // Joins the range at `at` with the next one.
 internal fn Summary.close_gap(edit self, at: Size) {
+  require at + 1 < @ranges.size
   claim @ranges.size == old @ranges.size - 1
   claim if (old self).is_valid() {
     @ranges[at].low == (old @ranges)[at].low and @ranges[at].high == (old @ranges)[at + 1].high
@@ -128,8 +129,6 @@ internal fn Summary.close_gap(edit self, at: Size) {
   claim every seen: Stream<T> {
     if (old self).describes(seen.values) { @describes(seen.values) }
   }
-
-  require at + 1 < @ranges.size
 
   later = @ranges.remove(at + 1)
   @ranges[at].absorb(later)
@@ -141,11 +140,11 @@ internal fn Summary.close_gap(edit self, at: Size) {
 
 // Closes many gaps in one pass. `is_closed` has an item for each gap.
 internal fn Summary.close_gaps(edit self, is_closed: [Bool]) {
+  require is_closed.size == @ranges.size - 1
   claim every seen: Stream<T> {
     if (old self).describes(seen.values) { @describes(seen.values) }
   }
 
-  require is_closed.size == @ranges.size - 1
   claim @ranges.size <= old @ranges.size - is_closed.count_of(true)
 
   @ranges = ranges.join(@ranges, is_closed)

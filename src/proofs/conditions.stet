@@ -46,10 +46,4 @@ proof fn bounds_for_range<T: Ordered + Owned + Copy>(
   claim if first != last {
     0 <= matching - Int(at_low) - Int(at_high) <= range.count - 2
   }
-
-  if first == last {
-    prove every value in values {
-      if range.low <= value <= range.high { condition.matches(value) == at_low }
-    }
-  }
 }

@@ -115,14 +115,6 @@ pub proof fn grouping_describes<T: Ordered + Owned + Copy>(
   require are_apart(theirs), describe(theirs, their_values)
   claim describe(grouped, our_values + their_values)
 
-  prove every part in ours {
-    any range in grouped { range.encloses(part) }
-  }
-
-  prove every part in theirs {
-    any range in grouped { range.encloses(part) }
-  }
-
   prove every range in grouped {
     range.count == (our_values + their_values).count(value => range.low <= value <= range.high)
   } by {
