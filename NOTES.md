@@ -23,6 +23,6 @@
 - A merge joins ranges that overlap even if there's room, since nothing says how their counts split.
 - A closed gap never reopens, so the ranges depend on the order of the adds and merges.
 - Of equally narrow gaps, one beside the value that's being added closes first, and then the lowest.
-- A gap that measures as NaN counts as the widest.
+- A gap that measures as NaN, or as a width with a NaN inside it, counts as the widest.
 - Making a condition from a NaN fails with `Unordered`, and a NaN matches no condition, even a `not`.
 - 0.0 and -0.0 are the same value, and texts are ordered by their bytes.

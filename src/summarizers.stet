@@ -66,8 +66,8 @@ pub fn Summarizer.add(edit self, value: T) fails Unordered | TooManyValues {
   // The floor doesn't cover the new point's gaps. They win ties, so that the choice is the same
   // with no floor.
   (nearer, farther) = openings.beside(@summary.ranges, point, @measure)
-  if @floor is some(floor) and nearer.width <= floor {
-    if farther is some(other) and other.width < floor { @floor = other.width }
+  if @floor is some(floor) and not openings.is_narrower(floor, nearer.width) {
+    if farther is some(other) and openings.is_narrower(other.width, floor) { @floor = other.width }
     @summary.close_gap(nearer.at)
   } else {
     narrowest = openings.narrowest(@summary.ranges, @measure)

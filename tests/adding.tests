@@ -1,5 +1,5 @@
 import covering { Summarizer, Unordered }
-import ./helpers { Few, Small, ints, is_true_of, nonsense, sketch, summary_of }
+import ./helpers { Few, Small, ints, is_true_of, nonsense, partly_nonsense, sketch, summary_of }
 
 test "values stay as points while there's room" {
   expect sketch(summary_of([], 3)) == ""
@@ -42,6 +42,13 @@ test "a gap that measures as NaN is the last to close" {
   var smaller = Summarizer.new(2, log_ratio)
   smaller.merge(summarizer.summary)
   expect sketch(smaller.summary) == "-1 x1, 10..1000 x3"
+}
+
+test "so is one whose width has a NaN inside it" {
+  expect partly_nonsense(0, 1).1.is_nan()
+  var summarizer = Summarizer.new(2, partly_nonsense)
+  summarizer.add_all([1, 2, 4, 0])
+  expect sketch(summarizer.summary) == "0 x1, 1..4 x3"
 }
 
 test "a NaN is refused, along with the rest of its batch" {

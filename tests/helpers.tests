@@ -13,6 +13,9 @@ pub fn difference(low: Int, high: Int) -> Int {
 // A measure that has nothing to do with distance, and is often NaN.
 pub fn nonsense(low: Int, high: Int) -> F64 { F64(low * 7 % 5 - high % 3).sqrt() }
 
+// Unlike a plain NaN, (0, NaN) is less than (1, 0).
+pub fn partly_nonsense(low: Int, high: Int) -> (Int, F64) { (high - low, nonsense(low, high)) }
+
 pub fn ints(values: [Small]) -> List<Int> { values.map(value => Int(value)) }
 
 pub fn summary_of(values: [Int], capacity: Capacity) -> Summary<Int> {

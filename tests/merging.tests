@@ -41,3 +41,11 @@ test "a nonsense measure doesn't spoil a merge" (values: List<Small>, capacity: 
   expect is_true_of(summarizer.summary, ints(values))
   expect summarizer.summary.ranges.size <= capacity
 }
+
+test "of equal gaps, a merge closes the lowest first, whichever summary they came from" {
+  (low, high) = (summary_of([0, 10], 2), summary_of([20, 30], 2))
+  expect merged([low, high], 3) == "0..10 x2, 20 x1, 30 x1"
+  expect merged([high, low], 3) == "0..10 x2, 20 x1, 30 x1"
+  expect merged([summary_of([0, 20], 2), summary_of([10, 30], 2)], 2) == "0..20 x3, 30 x1"
+  expect merged([summary_of([0, 10, 20, 21, 31], 5)], 3) == "0..10 x2, 20..21 x2, 31 x1"
+}
