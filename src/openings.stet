@@ -1,6 +1,7 @@
 // Measures the gaps between ranges. Gap number `at` is the one between the ranges `at` and
 // `at + 1`.
 
+import ./closing { is_less }
 import ./order
 import ./ranges { Range }
 
@@ -58,14 +59,15 @@ pub fn narrowest<T: Ordered + Owned + Copy, Gap: Ordered + Owned + Copy>(
   least
 }
 
-// Says for each gap whether it's among the `count` narrowest.
+// Says for each gap whether it's among the `count` narrowest. Of equal ones, the lower come first.
 pub fn mark_narrowest<Gap: Ordered>(widths: [Gap], count: Size) -> List<Bool> {
   require count <= widths.size
   claim result.size == widths.size and result.count_of(true) == count
-  claim if widths.all(one => one == one) {
-    every closed in 0..widths.size {
-      every open in 0..widths.size {
-        if result[closed] and not result[open] { widths[closed] <= widths[open] }
+  claim every closed in 0..widths.size {
+    every open in 0..widths.size {
+      if result[closed] and not result[open] {
+        is_less(widths[closed], widths[open])
+          or (closed < open and not is_less(widths[open], widths[closed]))
       }
     }
   }

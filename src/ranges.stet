@@ -41,12 +41,23 @@ pub fn join<T: Ordered + Owned + Copy>(parts: [Range<T>], is_closed: [Bool]) -> 
   claim if is_sorted { are_apart(result) and is_grouping(result, parts) }
   claim result.sum(range => range.count) == parts.sum(part => part.count)
   claim parts.is_empty() or result.size <= parts.size - is_closed[..parts.size - 1].count_of(true)
+  claim if is_sorted and not is_closed.has(true) { is_union(result, parts) }
+  claim if are_apart(parts) and not parts.is_empty() {
+    result.size == parts.size - is_closed[..parts.size - 1].count_of(true)
+      and every at in 0..parts.size - 1 { spans_gap(result, parts, at) == is_closed[at] }
+  }
 
   var joined = List<Range<T>>()
   for at, part in parts {
     // The ranges so far are a grouping of the parts so far.
     invariant if is_sorted { are_apart(joined) and is_grouping(joined, parts[..at]) }
     invariant at == 0 or joined.size <= at - is_closed[..at - 1].count_of(true)
+    invariant if is_sorted and not is_closed.has(true) { is_union(joined, parts[..at]) }
+    invariant if are_apart(parts) and at > 0 {
+      joined.size == at - is_closed[..at - 1].count_of(true)
+        and joined[joined.size - 1].high == parts[at - 1].high
+        and every gap in 0..at - 1 { spans_gap(joined, parts, gap) == is_closed[gap] }
+    }
 
     spec before = joined
     last = joined.size - 1
@@ -100,6 +111,28 @@ pub spec fn is_grouping<T: Ordered + Owned + Copy>(ranges: [Range<T>], parts: [R
       any part in parts { part.high == range.high }
     })
     and every range in ranges { range.count == range.count_among(parts) }
+}
+
+// The ranges come from joining the parts that overlap, and no others: a range only runs on past the
+// start of a part if an earlier part reaches that far.
+pub spec fn is_union<T: Ordered + Owned + Copy>(ranges: [Range<T>], parts: [Range<T>]) -> Bool {
+  are_apart(ranges) and is_grouping(ranges, parts) and every part in parts {
+    if straddles(ranges, part.low) { straddles(parts, part.low) }
+  }
+}
+
+// Whether one of the ranges starts below a value, and reaches it.
+spec fn straddles<T: Ordered + Owned + Copy>(ranges: [Range<T>], value: T) -> Bool {
+  any range in ranges { range.low < value <= range.high }
+}
+
+// Whether one of the ranges has closed the gap between the parts `at` and `at + 1`.
+pub spec fn spans_gap<T: Ordered + Owned + Copy>(
+  ranges: [Range<T>],
+  parts: [Range<T>],
+  at: Int,
+) -> Bool {
+  0 <= at < parts.size - 1 and straddles(ranges, parts[at + 1].low)
 }
 
 spec fn Range.encloses(self, part: Range<T>) -> Bool { @low <= part.low and part.high <= @high }

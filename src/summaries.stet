@@ -146,6 +146,13 @@ internal fn Summary.close_gaps(edit self, is_closed: [Bool]) {
   }
 
   claim @ranges.size <= old @ranges.size - is_closed.count_of(true)
+  claim if (old self).is_valid() {
+    @ranges.size == old @ranges.size - is_closed.count_of(true)
+      and ranges.is_grouping(@ranges, old @ranges)
+      and every at in 0..is_closed.size {
+        ranges.spans_gap(@ranges, old @ranges, at) == is_closed[at]
+      }
+  }
 
   @ranges = ranges.join(@ranges, is_closed)
   proof if (old self).is_valid() { ranges.regrouping_describes(@ranges, old @ranges) }
@@ -157,6 +164,10 @@ internal fn Summary.unite(edit self, other: Summary<T>) fails TooManyValues {
   claim fails == (old @count + other.count > Int.max_value())
   claim if fails { identical(self, old self) }
   claim if (old self).is_valid() and other.is_valid() { @is_valid() }
+  claim if succeeds and (old self).is_valid() and other.is_valid() {
+    ranges.is_union(@ranges, old @ranges + other.ranges)
+  }
+
   claim every ours: Stream<T> {
     every theirs: Stream<T> {
       if succeeds and (old self).describes(ours.values) and other.describes(theirs.values) {
@@ -171,6 +182,7 @@ internal fn Summary.unite(edit self, other: Summary<T>) fails TooManyValues {
   parts.sort_with((a, b) => a.low < b.low)
   @ranges = ranges.join(parts, List.filled(parts.size, false))
   proof if (old self).is_valid() and other.is_valid() {
+    ranges.union_of_reordered(@ranges, parts, old @ranges + other.ranges)
     ranges.uniting_describes(@ranges, old @ranges, other.ranges)
   }
 }

@@ -1,5 +1,6 @@
 // Decides which gaps to close.
 
+import ./closing
 import ./openings
 import ./order { Unordered }
 import ./ranges { Stream }
@@ -116,13 +117,36 @@ pub fn Summarizer.merge(edit self, other: Summary<T>) fails TooManyValues {
     }
   }
 
+  // It closes the narrowest gaps, and no more of them than it has to.
+  claim if succeeds and (old self).is_valid() and other.is_valid() {
+    closing.keeps_widest(
+      @summary.ranges,
+      old @summary.ranges + other.ranges,
+      [],
+      @capacity,
+      @measure,
+    )
+  }
+
   @summary.unite(other)
   @floor = none
   excess = @summary.ranges.size - @capacity
-  if excess <= 0 { return }
+  spec united = closing.Layout { ranges: @summary.ranges }
+  spec parts = old @summary.ranges + other.ranges
+  spec are_valid = (old self).is_valid() and other.is_valid()
+  if excess <= 0 {
+    proof if are_valid {
+      closing.keeps_all(@summary.ranges, parts, [], @capacity, @measure)
+    }
+
+    return
+  }
 
   // Closing a gap leaves the others as they were, so they can all be chosen at once.
   widths =
     List.filled_by(@summary.ranges.size - 1, at => openings.width(@summary.ranges, at, @measure))
   @summary.close_gaps(openings.mark_narrowest(widths, excess))
+  proof if are_valid {
+    closing.keeps_widest_of(united, @summary.ranges, parts, [], @capacity, @measure)
+  }
 }

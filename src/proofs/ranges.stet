@@ -177,3 +177,13 @@ pub proof fn uniting_describes<T: Ordered + Owned + Copy>(
     grouping_describes(grouped, ours, we_saw.values, theirs, they_saw.values)
   }
 }
+
+// The order of the parts makes no difference to their union.
+pub proof fn union_of_reordered<T: Ordered + Owned + Copy>(
+  united: [Range<T>],
+  sorted: [Range<T>],
+  parts: [Range<T>],
+) {
+  require is_union(united, sorted), is_permutation(sorted, parts)
+  claim is_union(united, parts)
+}
