@@ -42,6 +42,7 @@ pub fn beside<T: Ordered + Owned + Copy, Gap: Ordered + Owned + Copy>(
   if is_narrower(after.width, before.width) { (after, some(before)) } else { (before, some(after)) }
 }
 
+// Of equally narrow gaps, it returns the lowest.
 pub fn narrowest<T: Ordered + Owned + Copy, Gap: Ordered + Owned + Copy>(
   ranges: [Range<T>],
   measure: fn(T, T) -> Gap,
@@ -49,6 +50,9 @@ pub fn narrowest<T: Ordered + Owned + Copy, Gap: Ordered + Owned + Copy>(
   require ranges.size >= 2
   claim result.at < ranges.size - 1 and identical(result.width, width(ranges, result.at, measure))
   claim none_narrower(ranges, result.width, measure)
+  claim every at in 0..result.at {
+    is_less(result.width, measure(ranges[at].high, ranges[at + 1].low))
+  }
 
   var least = Opening { at: 0, width: width(ranges, 0, measure) }
   for at in 1..ranges.size - 1 {
@@ -92,7 +96,6 @@ pub spec fn none_narrower<T: Ordered + Owned + Copy, Gap: Ordered + Owned + Copy
   measure: fn(T, T) -> Gap,
 ) -> Bool {
   every at in 0..ranges.size - 1 {
-    gap = measure(ranges[at].high, ranges[at + 1].low)
-    limit <= gap or gap != gap
+    not is_less(measure(ranges[at].high, ranges[at + 1].low), limit)
   }
 }

@@ -100,6 +100,14 @@ internal fn Summary.insert(edit self, value: T) -> Size? fails Unordered | TooMa
     (result is none) == (old @ranges).any(range => range.low <= value <= range.high)
   }
 
+  spec point = Range { low: value, high: value, count: 1 }
+  claim if succeeds and (old self).is_valid() { ranges.is_union(@ranges, old @ranges + [point]) }
+  claim if succeeds and result is some(at) {
+    at < @ranges.size and identical(@ranges[at], point) and every i in 0..old @ranges.size {
+      identical((old @ranges)[i], @ranges[if i < at { i } else { i + 1 }])
+    }
+  }
+
   claim if succeeds { @ranges.size == old @ranges.size + Int(result is not none) }
   claim every seen: Stream<T> {
     if succeeds and (old self).describes(seen.values) { @describes(seen.values + [value]) }
@@ -108,13 +116,22 @@ internal fn Summary.insert(edit self, value: T) -> Size? fails Unordered | TooMa
   order.check(value)
   @count = @count.checked_add(1) else fail TooManyValues {}
 
+  proof if (old self).is_valid() { ranges.ranges_group_themselves(@ranges) }
   at = @ranges.partition_point(range => range.high < value)
   if at < @ranges.size and @ranges[at].low <= value {
     @ranges[at].count += 1
+    proof if (old self).is_valid() {
+      ranges.widening_groups(old @ranges, old @ranges, point, at, @ranges)
+    }
+
     return none
   }
 
   @ranges.insert(at, Range { low: value, high: value, count: 1 })
+  proof if (old self).is_valid() {
+    ranges.inserting_groups(old @ranges, old @ranges, point, at, @ranges)
+  }
+
   at
 }
 
@@ -124,6 +141,12 @@ internal fn Summary.close_gap(edit self, at: Size) {
   claim @ranges.size == old @ranges.size - 1
   claim if (old self).is_valid() {
     @ranges[at].low == (old @ranges)[at].low and @ranges[at].high == (old @ranges)[at + 1].high
+  }
+
+  claim if (old self).is_valid() {
+    ranges.is_grouping(@ranges, old @ranges) and every gap in 0..@ranges.size {
+      ranges.spans_gap(@ranges, old @ranges, gap) == (gap == at)
+    }
   }
 
   claim every seen: Stream<T> {

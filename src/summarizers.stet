@@ -3,7 +3,7 @@
 import ./closing
 import ./openings
 import ./order { Unordered }
-import ./ranges { Stream }
+import ./ranges { Range, Stream }
 import ./summaries { Summary, TooManyValues }
 
 // The most ranges that a summary may keep. A point counts as one.
@@ -52,30 +52,71 @@ pub fn Summarizer.add(edit self, value: T) fails Unordered | TooManyValues {
     }
   }
 
-  // A gap is only closed when space has run out, and then no other is narrower.
-  claim before Summary<T>.close_gap(summary, at) {
-    if (old self).is_valid() {
-      closed = openings.width(summary.ranges, at, old @measure)
-      summary.ranges.size > old @capacity
-        and openings.none_narrower(summary.ranges, closed, old @measure)
-    }
+  // A gap is only closed when space has run out, and then it's the narrowest.
+  spec parts = old @summary.ranges + [Range { low: value, high: value, count: 1 }]
+  claim if succeeds and (old self).is_valid() {
+    closing.keeps_widest(@summary.ranges, parts, [value], @capacity, @measure)
   }
 
-  point = @summary.insert(value) else return
-  if @summary.ranges.size <= @capacity { return }
+  inserted = @summary.insert(value)
+  spec united = closing.Layout { ranges: @summary.ranges }
+  if inserted is some(point) and @summary.ranges.size > @capacity {
+    @close_narrowest(point)
+    proof if (old self).is_valid() {
+      closing.keeps_widest_of(united, @summary.ranges, parts, [value], @capacity, @measure)
+    }
+  } else {
+    proof if (old self).is_valid() {
+      closing.keeps_all(@summary.ranges, parts, [value], @capacity, @measure)
+    }
+  }
+}
+
+// Makes room for the point that was just inserted.
+fn Summarizer.close_narrowest(edit self, point: Size) {
+  require @summary.ranges.size > @capacity, point < @summary.ranges.size
+  spec united = old @summary.ranges
+  spec was_valid = (old self).is_valid_but_for(point)
+  claim @summary.count == old @summary.count and identical(@measure, old @measure)
+  claim every seen: Stream<T> {
+    if (old @summary).describes(seen.values) { @summary.describes(seen.values) }
+  }
+
+  claim if was_valid {
+    @is_valid()
+      and @summary.ranges.size == @capacity
+      and closing.closes_narrowest(@summary.ranges, united, [united[point].low], @measure)
+  }
 
   // The floor doesn't cover the new point's gaps. They win ties, so that the choice is the same
   // with no floor.
   (nearer, farther) = openings.beside(@summary.ranges, point, @measure)
   if @floor is some(floor) and not openings.is_narrower(floor, nearer.width) {
     if farther is some(other) and openings.is_narrower(other.width, floor) { @floor = other.width }
+    proof if was_valid { closing.is_first(united, point, nearer.at, @measure) }
     @summary.close_gap(nearer.at)
   } else {
     narrowest = openings.narrowest(@summary.ranges, @measure)
-    is_elsewhere = openings.is_narrower(narrowest.width, nearer.width)
-    @summary.close_gap(if is_elsewhere { narrowest.at } else { nearer.at })
+    at = if openings.is_narrower(narrowest.width, nearer.width) { narrowest.at } else { nearer.at }
+    proof if was_valid { closing.is_first(united, point, at, @measure) }
+    @summary.close_gap(at)
     if @capacity > 1 { @floor = openings.narrowest(@summary.ranges, @measure).width }
   }
+}
+
+// A new point has made one range too many, and the floor may not hold for the gaps beside it.
+spec fn Summarizer.is_valid_but_for(self, point: Int) -> Bool {
+  united = @summary.ranges
+  @summary.is_valid()
+    and united.size == @capacity + 1
+    and 0 <= point < united.size
+    and united[point].low == united[point].high
+    and if @floor is some(floor) {
+      every at in 0..united.size - 1 {
+        point - 1 <= at <= point
+          or not closing.is_less(@measure(united[at].high, united[at + 1].low), floor)
+      }
+    }
 }
 
 // Adds the values in order. If it fails, none of them has been added.

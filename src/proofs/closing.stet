@@ -28,3 +28,31 @@ pub proof fn keeps_all<T: Ordered + Owned + Copy, Gap: Ordered + Owned + Copy>(
   ranges.ranges_group_themselves(kept)
   keeps_widest_of(Layout { ranges: kept }, kept, parts, added, capacity, measure)
 }
+
+// Restates `closes_before` by the position of the added point.
+pub proof fn is_first<T: Ordered + Owned + Copy, Gap: Ordered + Owned + Copy>(
+  united: [Range<T>],
+  point: Int,
+  closed: Int,
+  measure: fn(T, T) -> Gap,
+) {
+  require ranges.are_apart(united), 0 <= closed < united.size - 1
+  require 0 <= point < united.size, united[point].low == united[point].high
+
+  spec width = measure(united[closed].high, united[closed + 1].low)
+
+  require every open in 0..united.size - 1 {
+    other = measure(united[open].high, united[open + 1].low)
+    wins_tie = if point - 1 <= open <= point {
+      point - 1 <= closed <= open
+    } else {
+      closed <= open or point - 1 <= closed <= point
+    }
+
+    is_less(width, other) or (not is_less(other, width) and wins_tie)
+  }
+
+  claim every open in 0..united.size - 1 {
+    open == closed or closes_before(united, closed, open, [united[point].low], measure)
+  }
+}
