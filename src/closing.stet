@@ -24,6 +24,36 @@ pub spec fn keeps_widest<T: Ordered + Owned + Copy, Gap: Ordered + Owned + Copy>
   }
 }
 
+// `kept` is what's left after adding the values to `start` one at a time, each by `keeps_widest`.
+pub spec fn keeps_widest_in_turn<T: Ordered + Owned + Copy, Gap: Ordered + Owned + Copy>(
+  kept: [Range<T>],
+  start: [Range<T>],
+  values: [T],
+  capacity: Int,
+  measure: fn(T, T) -> Gap,
+) -> Bool {
+  any history: History<T> {
+    is_history(history.layouts, values, capacity, measure)
+      and identical(history.layouts[0].ranges, start)
+      and identical(history.layouts[values.size].ranges, kept)
+  }
+}
+
+pub spec data History<T: Ordered + Owned + Copy> { layouts: List<Layout<T>> }
+
+// The layouts are the ranges at the start, and then after each value.
+pub spec fn is_history<T: Ordered + Owned + Copy, Gap: Ordered + Owned + Copy>(
+  layouts: [Layout<T>],
+  values: [T],
+  capacity: Int,
+  measure: fn(T, T) -> Gap,
+) -> Bool {
+  layouts.size == values.size + 1 and every at, value in values {
+    parts = layouts[at].ranges + [Range { low: value, high: value, count: 1 }]
+    keeps_widest(layouts[at + 1].ranges, parts, [value], capacity, measure)
+  }
+}
+
 // `kept` comes from closing some of the gaps in `united`, and each was due before all that are
 // open.
 pub spec fn closes_narrowest<T: Ordered + Owned + Copy, Gap: Ordered + Owned + Copy>(

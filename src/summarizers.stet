@@ -1,6 +1,6 @@
 // Decides which gaps to close.
 
-import ./closing
+import ./closing { History, Layout }
 import ./openings
 import ./order { Unordered }
 import ./ranges { Range, Stream }
@@ -59,7 +59,7 @@ pub fn Summarizer.add(edit self, value: T) fails Unordered | TooManyValues {
   }
 
   inserted = @summary.insert(value)
-  spec united = closing.Layout { ranges: @summary.ranges }
+  spec united = Layout { ranges: @summary.ranges }
   if inserted is some(point) and @summary.ranges.size > @capacity {
     @close_narrowest(point)
     proof if (old self).is_valid() {
@@ -130,16 +130,41 @@ pub fn Summarizer.add_all(edit self, values: [T]) fails Unordered | TooManyValue
     }
   }
 
+  // Each value closes the gap that `add` would.
+  spec start = old @summary.ranges
+  claim if succeeds and (old self).is_valid() {
+    closing.keeps_widest_in_turn(@summary.ranges, start, values, @capacity, @measure)
+  }
+
   for value in values { order.check(value) }
   if @summary.count.checked_add(values.size) is none { fail TooManyValues {} }
 
+  spec var layouts: List<Layout<T>> = [Layout { ranges: start }]
   for at, value in values {
     invariant @summary.count == old @summary.count + at
     invariant every seen: Stream<T> {
       if (old @summary).describes(seen.values) { @summary.describes(seen.values + values[..at]) }
     }
 
+    invariant layouts.size == at + 1 and identical(layouts[0].ranges, start)
+    invariant identical(layouts[at].ranges, @summary.ranges)
+    invariant if (old self).is_valid() {
+      @is_valid() and closing.is_history(layouts, values[..at], @capacity, @measure)
+    }
+
     @add(value)
+    spec layouts = layouts + [Layout { ranges: @summary.ranges }]
+  }
+
+  proof if (old self).is_valid() {
+    closing.keeps_widest_through(
+      History { layouts },
+      @summary.ranges,
+      start,
+      values,
+      @capacity,
+      @measure,
+    )
   }
 }
 
@@ -172,7 +197,7 @@ pub fn Summarizer.merge(edit self, other: Summary<T>) fails TooManyValues {
   @summary.unite(other)
   @floor = none
   excess = @summary.ranges.size - @capacity
-  spec united = closing.Layout { ranges: @summary.ranges }
+  spec united = Layout { ranges: @summary.ranges }
   spec parts = old @summary.ranges + other.ranges
   spec are_valid = (old self).is_valid() and other.is_valid()
   if excess <= 0 {

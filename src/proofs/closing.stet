@@ -56,3 +56,18 @@ pub proof fn is_first<T: Ordered + Owned + Copy, Gap: Ordered + Owned + Copy>(
     open == closed or closes_before(united, closed, open, [united[point].low], measure)
   }
 }
+
+// This names the history that `keeps_widest_in_turn` says exists.
+pub proof fn keeps_widest_through<T: Ordered + Owned + Copy, Gap: Ordered + Owned + Copy>(
+  history: History<T>,
+  kept: [Range<T>],
+  start: [Range<T>],
+  values: [T],
+  capacity: Int,
+  measure: fn(T, T) -> Gap,
+) {
+  require is_history(history.layouts, values, capacity, measure)
+  require identical(history.layouts[0].ranges, start)
+  require identical(history.layouts[values.size].ranges, kept)
+  claim keeps_widest_in_turn(kept, start, values, capacity, measure)
+}
