@@ -29,30 +29,71 @@ fn answers_truly<T: Ordered + Owned + Copy, Gap: Ordered + Owned + Copy>(
   }
 }
 
+// A batch is never read for values that lie outside all of its ranges, whatever else is asked for.
+fn skips_open_gaps<T: Ordered + Owned + Copy>(trial: Trial<T>) -> Bool {
+  spec is_open = every range in trial.saved.ranges {
+    range.high < trial.low or trial.high < range.low
+  }
+
+  claim if succeeds and trial.saved.is_valid() and trial.low <= trial.high and is_open { result }
+
+  between = Condition.between(trial.low, trial.high)
+  trial.saved.ask(Condition.equal_to(trial.low)) == :no_match
+    and trial.saved.ask(between) == :no_match
+    and trial.saved.ask(between.and(trial.condition)) == :no_match
+}
+
+// Nothing is given up while there's room, so a summary of a few values can always tell.
+fn tells_while_there_is_room<T: Ordered + Owned + Copy, Gap: Ordered + Owned + Copy>(
+  trial: Trial<T>,
+  take measure: fn(T, T) -> Gap,
+) -> Bool {
+  claim if succeeds and trial.first.size <= trial.first_capacity { result }
+
+  var summarizer = Summarizer.new(trial.first_capacity, measure)
+  for at, value in trial.first {
+    invariant summarizer.is_valid() and summarizer.capacity == trial.first_capacity
+    invariant if at <= trial.first_capacity {
+      summarizer.summary.count == at and summarizer.summary.ranges.all(range => range.is_point())
+    }
+
+    summarizer.add(value)
+  }
+
+  summarizer.summary.ask(trial.condition) != :cannot_tell
+}
+
 pub data Trial<T: Ordered + Owned + Copy> {
   first: List<T>,
   first_capacity: Capacity,
   second: List<T>,
   second_capacity: Capacity,
+  saved: Summary<T>,
   condition: Condition<T>,
+  low: T,
+  high: T,
 }
 
-pub fn with_ints(trial: Trial<Int>) -> Bool { answers_truly(trial, gaps.ints) }
+fn try_each_law<T: Ordered + Owned + Copy, Gap: Ordered + Owned + Copy>(
+  trial: Trial<T>,
+  take measure: fn(T, T) -> Gap,
+) {
+  _ = answers_truly(trial, measure)
+  _ = skips_open_gaps(trial)
+  _ = tells_while_there_is_room(trial, measure)
 
-pub fn with_texts(trial: Trial<Text>) -> Bool { answers_truly(trial, gaps.texts) }
-
-pub fn with_moments(trial: Trial<Moment>) -> Bool { answers_truly(trial, gaps.moments) }
-
-pub fn with_floats(trial: Trial<F64>) -> Bool { answers_truly(trial, gaps.floats) }
-
-// Between them, these reach every way to make a condition.
-fn each_condition<T: Ordered + Owned + Copy>(value: T) -> Condition<T> {
-  Condition.all_of([Condition.one_of([value]), Condition.below(value), Condition.anything()])
+  // Between them, these reach every way to make a condition.
+  _ = Condition.all_of([
+    Condition.one_of(trial.first),
+    Condition.below(trial.low),
+    Condition.anything(),
+  ])
 }
 
-pub fn conditions_on_each_type(number: Int, text: Text, moment: Moment, float: F64) {
-  _ = each_condition(number)
-  _ = each_condition(text)
-  _ = each_condition(moment)
-  _ = each_condition(float)
-}
+pub fn with_ints(trial: Trial<Int>) { try_each_law(trial, gaps.ints) }
+
+pub fn with_texts(trial: Trial<Text>) { try_each_law(trial, gaps.texts) }
+
+pub fn with_moments(trial: Trial<Moment>) { try_each_law(trial, gaps.moments) }
+
+pub fn with_floats(trial: Trial<F64>) { try_each_law(trial, gaps.floats) }

@@ -25,12 +25,15 @@ pub type Condition<T: Ordered + Owned + Copy> { starts_true: Bool, cuts: List<Cu
 
 pub fn Condition.anything() -> Condition<T> {
   claim every value: T { result.matches(value) == (value == value) }
+  claim every value: T { result.matches_just_above(value) == (value == value) }
 
   Condition { starts_true: true, cuts: [] }
 }
 
 pub fn Condition.nothing() -> Condition<T> {
-  claim every value: T { not result.matches(value) }
+  claim every value: T {
+    not result.matches(value) and not result.matches_just_above(value)
+  }
 
   Condition { starts_true: false, cuts: [] }
 }
@@ -38,7 +41,10 @@ pub fn Condition.nothing() -> Condition<T> {
 pub fn Condition.at_least(bound: T) -> Condition<T> fails Unordered {
   claim fails == (bound != bound)
   claim if succeeds {
-    every value: T { result.matches(value) == (value >= bound) }
+    every value: T {
+      result.matches(value) == (value >= bound)
+        and result.matches_just_above(value) == (value >= bound)
+    }
   }
 
   order.check(bound)
@@ -48,7 +54,10 @@ pub fn Condition.at_least(bound: T) -> Condition<T> fails Unordered {
 pub fn Condition.above(bound: T) -> Condition<T> fails Unordered {
   claim fails == (bound != bound)
   claim if succeeds {
-    every value: T { result.matches(value) == (value > bound) }
+    every value: T {
+      result.matches(value) == (value > bound)
+        and result.matches_just_above(value) == (value >= bound)
+    }
   }
 
   order.check(bound)
@@ -58,7 +67,10 @@ pub fn Condition.above(bound: T) -> Condition<T> fails Unordered {
 pub fn Condition.below(bound: T) -> Condition<T> fails Unordered {
   claim fails == (bound != bound)
   claim if succeeds {
-    every value: T { result.matches(value) == (value < bound) }
+    every value: T {
+      result.matches(value) == (value < bound)
+        and result.matches_just_above(value) == (value < bound)
+    }
   }
 
   Condition.at_least(bound).not()
@@ -67,7 +79,10 @@ pub fn Condition.below(bound: T) -> Condition<T> fails Unordered {
 pub fn Condition.at_most(bound: T) -> Condition<T> fails Unordered {
   claim fails == (bound != bound)
   claim if succeeds {
-    every value: T { result.matches(value) == (value <= bound) }
+    every value: T {
+      result.matches(value) == (value <= bound)
+        and result.matches_just_above(value) == (value < bound)
+    }
   }
 
   Condition.above(bound).not()
@@ -77,7 +92,10 @@ pub fn Condition.at_most(bound: T) -> Condition<T> fails Unordered {
 pub fn Condition.between(low: T, high: T) -> Condition<T> fails Unordered {
   claim fails == (low != low or high != high)
   claim if succeeds {
-    every value: T { result.matches(value) == (low <= value <= high) }
+    every value: T {
+      result.matches(value) == (low <= value <= high)
+        and result.matches_just_above(value) == (low <= value < high)
+    }
   }
 
   Condition.at_least(low).and(Condition.at_most(high))
@@ -86,7 +104,9 @@ pub fn Condition.between(low: T, high: T) -> Condition<T> fails Unordered {
 pub fn Condition.equal_to(wanted: T) -> Condition<T> fails Unordered {
   claim fails == (wanted != wanted)
   claim if succeeds {
-    every value: T { result.matches(value) == (value == wanted) }
+    every value: T {
+      result.matches(value) == (value == wanted) and not result.matches_just_above(value)
+    }
   }
 
   Condition.between(wanted, wanted)
@@ -95,7 +115,9 @@ pub fn Condition.equal_to(wanted: T) -> Condition<T> fails Unordered {
 pub fn Condition.one_of(wanted: [T]) -> Condition<T> fails Unordered {
   claim fails == wanted.any(value => value != value)
   claim if succeeds {
-    every value: T { result.matches(value) == wanted.has(value) }
+    every value: T {
+      result.matches(value) == wanted.has(value) and not result.matches_just_above(value)
+    }
   }
 
   Condition.any_of(wanted.map(value => Condition.equal_to(value)))
@@ -104,6 +126,13 @@ pub fn Condition.one_of(wanted: [T]) -> Condition<T> fails Unordered {
 pub fn Condition.not(self) -> Condition<T> {
   claim every value: T {
     result.matches(value) == (value == value and not @matches(value))
+      and result.matches_just_above(value) == (value == value and not @matches_just_above(value))
+  }
+
+  prove every place: Cut<T> {
+    holds(not @starts_true, @cuts, place) != holds(@starts_true, @cuts, place)
+  } by {
+    holds_opposite(@starts_true, @cuts, place)
   }
 
   Condition { starts_true: not @starts_true, cuts: @cuts }
@@ -112,6 +141,8 @@ pub fn Condition.not(self) -> Condition<T> {
 pub fn Condition.and(self, other: Condition<T>) -> Condition<T> {
   claim every value: T {
     result.matches(value) == (@matches(value) and other.matches(value))
+      and result.matches_just_above(value)
+        == (@matches_just_above(value) and other.matches_just_above(value))
   }
 
   proof {
@@ -131,10 +162,10 @@ pub fn Condition.and(self, other: Condition<T>) -> Condition<T> {
     invariant theirs == 0 or ours == @cuts.size or other.cuts[theirs - 1] < @cuts[ours]
     invariant flipped(starts_true, cuts.size)
       == (flipped(@starts_true, ours) and flipped(other.starts_true, theirs))
-    invariant every value: T {
-      holds(starts_true, cuts, value)
-        == (holds(@starts_true, @cuts[..ours], value)
-          and holds(other.starts_true, other.cuts[..theirs], value))
+    invariant every place: Cut<T> {
+      holds(starts_true, cuts, place)
+        == (holds(@starts_true, @cuts[..ours], place)
+          and holds(other.starts_true, other.cuts[..theirs], place))
     }
 
     decreases @cuts.size - ours + other.cuts.size - theirs
@@ -145,16 +176,16 @@ pub fn Condition.and(self, other: Condition<T>) -> Condition<T> {
     if theirs < other.cuts.size and other.cuts[theirs] == cut { theirs += 1 }
 
     is_true = flipped(@starts_true, ours) and flipped(other.starts_true, theirs)
-    prove every value: T {
-      if cut.is_below(value) {
-        holds(starts_true, cuts, value) == flipped(starts_true, cuts.size)
-          and holds(@starts_true, @cuts[..ours], value) == flipped(@starts_true, ours)
-          and holds(other.starts_true, other.cuts[..theirs], value)
+    prove every place: Cut<T> {
+      if cut <= place {
+        holds(starts_true, cuts, place) == flipped(starts_true, cuts.size)
+          and holds(@starts_true, @cuts[..ours], place) == flipped(@starts_true, ours)
+          and holds(other.starts_true, other.cuts[..theirs], place)
             == flipped(other.starts_true, theirs)
       }
     } by {
-      holds_by_position(@starts_true, @cuts[..ours], value, ours)
-      holds_by_position(other.starts_true, other.cuts[..theirs], value, theirs)
+      holds_by_position(@starts_true, @cuts[..ours], place, ours)
+      holds_by_position(other.starts_true, other.cuts[..theirs], place, theirs)
     }
 
     if is_true != flipped(starts_true, cuts.size) { cuts.push(cut) }
@@ -166,6 +197,8 @@ pub fn Condition.and(self, other: Condition<T>) -> Condition<T> {
 pub fn Condition.or(self, other: Condition<T>) -> Condition<T> {
   claim every value: T {
     result.matches(value) == (@matches(value) or other.matches(value))
+      and result.matches_just_above(value)
+        == (@matches_just_above(value) or other.matches_just_above(value))
   }
 
   @not().and(other.not()).not()
@@ -176,6 +209,7 @@ pub fn Condition.or(self, other: Condition<T>) -> Condition<T> {
 pub fn Condition.any_of(conditions: [Condition<T>]) -> Condition<T> {
   claim every value: T {
     result.matches(value) == conditions.any(one => one.matches(value))
+      and result.matches_just_above(value) == conditions.any(one => one.matches_just_above(value))
   }
 
   decreases conditions.size
@@ -189,6 +223,8 @@ pub fn Condition.any_of(conditions: [Condition<T>]) -> Condition<T> {
 pub fn Condition.all_of(conditions: [Condition<T>]) -> Condition<T> {
   claim every value: T {
     result.matches(value) == (value == value and conditions.all(one => one.matches(value)))
+      and result.matches_just_above(value)
+        == (value == value and conditions.all(one => one.matches_just_above(value)))
   }
 
   Condition.any_of(conditions.map(condition => condition.not())).not()
@@ -196,10 +232,35 @@ pub fn Condition.all_of(conditions: [Condition<T>]) -> Condition<T> {
 
 // Tests one value, as a search does in the batches that it can't skip. A NaN matches no condition.
 pub fn Condition.matches(self, value: T) -> Bool {
-  claim result == (value == value and holds(@starts_true, @cuts, value))
+  claim result == (value == value and holds(@starts_true, @cuts, place_of(value)))
 
-  proof holds_by_position(@starts_true, @cuts, value, @cuts_below(value))
+  proof holds_by_position(@starts_true, @cuts, place_of(value), @cuts_below(value))
   order.is_ordered(value) and flipped(@starts_true, @cuts_below(value))
+}
+
+// Any two values are taken to have others between them. This says whether the ones just above a
+// value match.
+pub spec fn Condition.matches_just_above(self, value: T) -> Bool {
+  value == value and holds(@starts_true, @cuts, Cut { value, is_after: true })
+}
+
+// The most of a range's values for which `matches` could give this outcome. Its ends are known, and
+// the rest could all be at any one place within it.
+pub spec fn Condition.most_in(self, range: Range<T>, outcome: Bool) -> Int {
+  claim if range.count >= 1 { 0 <= result <= range.count }
+
+  at_low = Int(@matches(range.low) == outcome)
+  if range.count == 1 { return at_low }
+  at_high = Int(@matches(range.high) == outcome)
+  at_low + at_high + if @can_give(range, outcome) { range.count - 2 } else { 0 }
+}
+
+// Whether there's a place within a range at which the condition has this outcome.
+spec fn Condition.can_give(self, range: Range<T>, outcome: Bool) -> Bool {
+  any value: T {
+    (range.low <= value <= range.high and @matches(value) == outcome)
+      or (range.low <= value < range.high and @matches_just_above(value) == outcome)
+  }
 }
 
 internal fn Condition.count_in(self, rising: [Range<T>]) -> MatchCount {
@@ -210,18 +271,28 @@ internal fn Condition.count_in(self, rising: [Range<T>]) -> MatchCount {
     }
   }
 
+  claim if is_apart {
+    result.at_most == rising.sum(range => @most_in(range, true))
+      and result.at_least == rising.sum(range => range.count - @most_in(range, false))
+  }
+
   var at_least = 0, at_most = 0, last: Size = 0
   for at, range in rising {
     invariant if at == 0 {
       last == 0
     } else if is_apart {
-      is_position(@cuts, rising[at - 1].high, last)
+      is_position(@cuts, place_of(rising[at - 1].high), last)
     }
 
     invariant every seen: Stream<T> {
       if is_apart and ranges.describe(rising, seen.values) {
         at_least <= rising[..at].sum(done => @matches_within(done, seen.values)) <= at_most
       }
+    }
+
+    invariant if is_apart {
+      at_most == rising[..at].sum(done => @most_in(done, true))
+        and at_least == rising[..at].sum(done => done.count - @most_in(done, false))
     }
 
     first = @advance(last, range.low)
@@ -235,6 +306,7 @@ internal fn Condition.count_in(self, rising: [Range<T>]) -> MatchCount {
       bounds_for_range(self, range, seen.values, first, last)
     }
 
+    proof if is_apart { tightest_for_range(self, range, first, last) }
     at_least += in_range.at_least
     at_most += in_range.at_most
   }
@@ -267,14 +339,14 @@ fn Condition.count_between(self, first: Size, last: Size, count: Int) -> MatchCo
 // the search.
 inline fn Condition.advance(self, passed: Size, value: T) -> Size {
   claim if passed <= @cuts.size and @cuts[..passed].all(cut => cut.is_below(value)) {
-    is_position(@cuts, value, result)
+    is_position(@cuts, place_of(value), result)
   }
 
   if passed < @cuts.size and @cuts[passed].is_below(value) { @cuts_below(value) } else { passed }
 }
 
 fn Condition.cuts_below(self, value: T) -> Size {
-  claim is_position(@cuts, value, result)
+  claim is_position(@cuts, place_of(value), result)
 
   @cuts.partition_point(cut => cut.is_below(value))
 }
@@ -287,13 +359,17 @@ spec fn are_rising<T: Ordered + Owned + Copy>(cuts: [Cut<T>]) -> Bool {
   }
 }
 
-// Whether the cuts below a value are exactly the first `count`.
-spec fn is_position<T: Ordered + Owned + Copy>(cuts: [Cut<T>], value: T, count: Int) -> Bool {
-  0 <= count <= cuts.size and every at, cut in cuts { cut.is_below(value) == (at < count) }
+// In the proofs a cut also stands for the place that follows it, which is either a value, or the
+// stretch just above one.
+spec fn place_of<T: Ordered + Owned + Copy>(value: T) -> Cut<T> { Cut { value, is_after: false } }
+
+// Whether the cuts up to a place are exactly the first `count`.
+spec fn is_position<T: Ordered + Owned + Copy>(cuts: [Cut<T>], place: Cut<T>, count: Int) -> Bool {
+  0 <= count <= cuts.size and every at, cut in cuts { (cut <= place) == (at < count) }
 }
 
-// What a list of cuts means: each one that's below the value flips the answer.
-spec fn holds<T: Ordered + Owned + Copy>(starts_true: Bool, cuts: [Cut<T>], value: T) -> Bool {
+// What a list of cuts means: each one up to the place flips the answer.
+spec fn holds<T: Ordered + Owned + Copy>(starts_true: Bool, cuts: [Cut<T>], place: Cut<T>) -> Bool {
   last = cuts.last() else return starts_true
-  holds(starts_true, cuts[..cuts.size - 1], value) != last.is_below(value)
+  holds(starts_true, cuts[..cuts.size - 1], place) != (last <= place)
 }

@@ -77,6 +77,21 @@ pub fn Summary.ask(self, condition: Condition<T>) -> Answer {
     }
   }
 
+  // It gives every answer that the ranges show.
+  spec may_match = any range in @ranges { condition.most_in(range, true) > 0 }
+  spec may_miss = any range in @ranges { condition.most_in(range, false) > 0 }
+  spec must_match = any range in @ranges { condition.most_in(range, false) < range.count }
+  spec must_miss = any range in @ranges { condition.most_in(range, true) < range.count }
+  claim if @is_valid() {
+    (result == :no_match) == (not may_match)
+      and (result == :all_match) == (may_match and not may_miss)
+      and (result == :some_match) == (must_match and must_miss)
+  }
+
+  prove if @is_valid() {
+    must_miss == (@ranges.sum(range => condition.most_in(range, true)) < @count)
+  }
+
   @count_matches(condition).answer(@count)
 }
 
@@ -86,6 +101,12 @@ pub fn Summary.count_matches(self, condition: Condition<T>) -> MatchCount {
     if @describes(seen.values) {
       result.at_least <= seen.values.count(value => condition.matches(value)) <= result.at_most
     }
+  }
+
+  // The bounds are as tight as the ranges allow.
+  claim if @is_valid() {
+    result.at_most == @ranges.sum(range => condition.most_in(range, true))
+      and result.at_least == @ranges.sum(range => range.count - condition.most_in(range, false))
   }
 
   condition.count_in(@ranges)

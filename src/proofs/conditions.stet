@@ -7,15 +7,25 @@ proof fn cuts_rise<T: Ordered + Owned + Copy>(condition: Condition<T>) {
 proof fn holds_by_position<T: Ordered + Owned + Copy>(
   starts_true: Bool,
   cuts: [Cut<T>],
-  value: T,
+  place: Cut<T>,
   count: Int,
 ) {
-  require is_position(cuts, value, count)
-  claim holds(starts_true, cuts, value) == (starts_true == (count % 2 == 0))
+  require is_position(cuts, place, count)
+  claim holds(starts_true, cuts, place) == (starts_true == (count % 2 == 0))
 
   if cuts.size > 0 {
-    holds_by_position(starts_true, cuts[..cuts.size - 1], value, min(count, cuts.size - 1))
+    holds_by_position(starts_true, cuts[..cuts.size - 1], place, min(count, cuts.size - 1))
   }
+}
+
+proof fn holds_opposite<T: Ordered + Owned + Copy>(
+  starts_true: Bool,
+  cuts: [Cut<T>],
+  place: Cut<T>,
+) {
+  claim holds(not starts_true, cuts, place) != holds(starts_true, cuts, place)
+
+  if cuts.size > 0 { holds_opposite(starts_true, cuts[..cuts.size - 1], place) }
 }
 
 spec fn Condition.matches_within(self, range: Range<T>, values: [T]) -> Int {
@@ -33,8 +43,8 @@ proof fn bounds_for_range<T: Ordered + Owned + Copy>(
 ) {
   require range.is_possible(), values.has(range.low), values.has(range.high)
   require range.count == values.count(value => range.low <= value <= range.high)
-  require is_position(condition.cuts, range.low, first),
-    is_position(condition.cuts, range.high, last)
+  require is_position(condition.cuts, place_of(range.low), first),
+    is_position(condition.cuts, place_of(range.high), last)
 
   spec matching = condition.matches_within(range, values)
   spec at_low = flipped(condition.starts_true, first)
@@ -45,5 +55,44 @@ proof fn bounds_for_range<T: Ordered + Owned + Copy>(
 
   claim if first != last {
     0 <= matching - Int(at_low) - Int(at_high) <= range.count - 2
+  }
+}
+
+// With no cut inside a range, it has just one outcome. Otherwise it has the other at the first cut.
+proof fn tightest_for_range<T: Ordered + Owned + Copy>(
+  condition: Condition<T>,
+  range: Range<T>,
+  first: Size,
+  last: Size,
+) {
+  require range.is_possible()
+  require is_position(condition.cuts, place_of(range.low), first),
+    is_position(condition.cuts, place_of(range.high), last)
+
+  spec at_low = flipped(condition.starts_true, first)
+  claim condition.matches(range.low) == at_low
+  claim condition.matches(range.high) == flipped(condition.starts_true, last)
+  claim condition.can_give(range, at_low)
+  claim condition.can_give(range, not at_low) == (first != last)
+
+  cuts_rise(condition)
+  holds_by_position(condition.starts_true, condition.cuts, place_of(range.low), first)
+  holds_by_position(condition.starts_true, condition.cuts, place_of(range.high), last)
+  if first == last {
+    prove every place: Cut<T> {
+      if place_of(range.low) <= place <= place_of(range.high) {
+        holds(condition.starts_true, condition.cuts, place) == at_low
+      }
+    } by {
+      holds_by_position(condition.starts_true, condition.cuts, place, first)
+    }
+  } else {
+    cut = condition.cuts[first]
+    holds_by_position(condition.starts_true, condition.cuts, cut, first + 1)
+    prove if cut.is_after {
+      range.low <= cut.value < range.high and condition.matches_just_above(cut.value) != at_low
+    } else {
+      range.low <= cut.value <= range.high and condition.matches(cut.value) != at_low
+    }
   }
 }
