@@ -3,6 +3,7 @@
 
 import ./covering { Capacity, Condition, Summarizer, Summary }
 import ./gaps
+import ./src/proofs/panics { Call }
 
 // Two batches are summarized apart, and one is saved, read back and merged into the other. Returns
 // whether the answer about them agrees with a search of every value.
@@ -70,6 +71,7 @@ pub data Trial<T: Ordered + Owned + Copy> {
   second_capacity: Capacity,
   saved: Summary<T>,
   condition: Condition<T>,
+  calls: List<Call<T>>,
   low: T,
   high: T,
 }
@@ -81,13 +83,8 @@ fn try_each_law<T: Ordered + Owned + Copy, Gap: Ordered + Owned + Copy>(
   _ = answers_truly(trial, measure)
   _ = skips_open_gaps(trial)
   _ = tells_while_there_is_room(trial, measure)
-
-  // Between them, these reach every way to make a condition.
-  _ = Condition.all_of([
-    Condition.one_of(trial.first),
-    Condition.below(trial.low),
-    Condition.anything(),
-  ])
+  panics.try_each_call(trial.calls, trial.first_capacity, measure)
+  _ = panics.make_condition(trial.low, trial.high, trial.first, [trial.condition])
 }
 
 pub fn with_ints(trial: Trial<Int>) { try_each_law(trial, gaps.ints) }

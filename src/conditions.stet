@@ -295,6 +295,14 @@ internal fn Condition.count_in(self, rising: [Range<T>]) -> MatchCount {
         and at_least == rising[..at].sum(done => done.count - @most_in(done, false))
     }
 
+    invariant if is_apart {
+      0 <= at_least <= at_most <= rising[..at].sum(done => done.count)
+    }
+
+    prove if is_apart {
+      range.count >= 1 and at_most + range.count <= rising.sum(one => one.count)
+    }
+
     first = @advance(last, range.low)
     last = @advance(first, range.high)
     in_range = @count_between(first, last, range.count)

@@ -66,6 +66,7 @@ pub fn narrowest<T: Ordered + Owned + Copy, Gap: Ordered + Owned + Copy>(
 // Says for each gap whether it's among the `count` narrowest. Of equal ones, the lower come first.
 pub fn mark_narrowest<Gap: Ordered>(widths: [Gap], count: Size) -> List<Bool> {
   require count <= widths.size
+  claim never panics
   claim result.size == widths.size and result.count_of(true) == count
   claim every closed in 0..widths.size {
     every open in 0..widths.size {

@@ -26,18 +26,28 @@ internal fn Range.is_possible(self) -> Bool {
 
 // Takes in the values of a range that starts no earlier.
 internal fn Range.absorb(edit self, take later: Range<T>) {
-  @count += later.count
+  @count = @count.checked_add(later.count) else count_overflowed()
   if later.high > @high { @high = later.high }
+}
+
+// A range's count is part of a total that fits. This has a name so that claims can rule it out.
+pub fn count_overflowed() -> never { panic("a range's count is more than its summary's") }
+
+pub fn sorted<T: Ordered + Owned + Copy>(take parts: List<Range<T>>) -> List<Range<T>> {
+  claim never panics
+  claim is_permutation(result, old parts)
+  claim result.sum(part => part.count) == (old parts).sum(part => part.count)
+  claim if (old parts).all(part => part.is_possible()) { are_sorted(result) }
+
+  parts.sort_with((a, b) => a.low < b.low)
+  parts
 }
 
 // Joins the parts that overlap, and part `at` with the next wherever `is_closed[at]`. The parts
 // have to be sorted by their low ends.
 pub fn join<T: Ordered + Owned + Copy>(parts: [Range<T>], is_closed: [Bool]) -> List<Range<T>> {
   require is_closed.size >= parts.size - 1
-  spec is_sorted = (every part in parts { part.is_possible() }) and every j in 0..parts.size {
-    every i in 0..j { parts[i].low <= parts[j].low }
-  }
-
+  spec is_sorted = are_sorted(parts)
   claim if is_sorted { are_apart(result) and is_grouping(result, parts) }
   claim result.sum(range => range.count) == parts.sum(part => part.count)
   claim parts.is_empty() or result.size <= parts.size - is_closed[..parts.size - 1].count_of(true)
@@ -45,6 +55,10 @@ pub fn join<T: Ordered + Owned + Copy>(parts: [Range<T>], is_closed: [Bool]) -> 
   claim if are_apart(parts) and not parts.is_empty() {
     result.size == parts.size - is_closed[..parts.size - 1].count_of(true)
       and every at in 0..parts.size - 1 { spans_gap(result, parts, at) == is_closed[at] }
+  }
+
+  claim if is_sorted and parts.sum(part => part.count) <= Int.max_value() {
+    count_overflowed never called
   }
 
   var joined = List<Range<T>>()
@@ -62,6 +76,10 @@ pub fn join<T: Ordered + Owned + Copy>(parts: [Range<T>], is_closed: [Bool]) -> 
     spec before = joined
     last = joined.size - 1
     if at > 0 and (part.low <= joined[last].high or is_closed[at - 1]) {
+      prove if is_sorted {
+        0 < joined[last].count + part.count <= parts.sum(one => one.count)
+      }
+
       joined[last].absorb(part)
       proof if is_sorted { widening_groups(before, parts[..at], part, last, joined) }
     } else {
@@ -84,6 +102,13 @@ pub spec data Stream<T> { values: List<T> }
 pub spec fn are_apart<T: Ordered + Owned + Copy>(ranges: [Range<T>]) -> Bool {
   (every range in ranges { range.is_possible() }) and every j in 0..ranges.size {
     every i in 0..j { ranges[i].high < ranges[j].low }
+  }
+}
+
+// The ranges may overlap, but they're in the order of their low ends.
+pub spec fn are_sorted<T: Ordered + Owned + Copy>(ranges: [Range<T>]) -> Bool {
+  (every range in ranges { range.is_possible() }) and every j in 0..ranges.size {
+    every i in 0..j { ranges[i].low <= ranges[j].low }
   }
 }
 

@@ -117,6 +117,7 @@ pub fn Summary.count_matches(self, condition: Condition<T>) -> MatchCount {
 internal fn Summary.insert(edit self, value: T) -> Size? fails Unordered | TooManyValues {
   claim fails == (value != value or old @count == Int.max_value())
   claim if fails { identical(self, old self) }
+  claim if (old self).is_valid() { ranges.count_overflowed never called }
   claim if succeeds and (old self).is_valid() {
     (result is none) == (old @ranges).any(range => range.low <= value <= range.high)
   }
@@ -140,7 +141,8 @@ internal fn Summary.insert(edit self, value: T) -> Size? fails Unordered | TooMa
   proof if (old self).is_valid() { ranges.ranges_group_themselves(@ranges) }
   at = @ranges.partition_point(range => range.high < value)
   if at < @ranges.size and @ranges[at].low <= value {
-    @ranges[at].count += 1
+    prove if (old self).is_valid() { @ranges[at].count <= old @count }
+    @ranges[at].count = @ranges[at].count.checked_add(1) else ranges.count_overflowed()
     proof if (old self).is_valid() {
       ranges.widening_groups(old @ranges, old @ranges, point, at, @ranges)
     }
@@ -159,6 +161,7 @@ internal fn Summary.insert(edit self, value: T) -> Size? fails Unordered | TooMa
 // Joins the range at `at` with the next one.
 internal fn Summary.close_gap(edit self, at: Size) {
   require at + 1 < @ranges.size
+  claim if (old self).is_valid() { ranges.count_overflowed never called }
   claim @ranges.size == old @ranges.size - 1
   claim if (old self).is_valid() {
     @ranges[at].low == (old @ranges)[at].low and @ranges[at].high == (old @ranges)[at + 1].high
@@ -174,6 +177,7 @@ internal fn Summary.close_gap(edit self, at: Size) {
     if (old self).describes(seen.values) { @describes(seen.values) }
   }
 
+  prove if @is_valid() { 0 < @ranges[at].count + @ranges[at + 1].count <= @count }
   later = @ranges.remove(at + 1)
   @ranges[at].absorb(later)
   proof if (old self).is_valid() {
@@ -185,6 +189,7 @@ internal fn Summary.close_gap(edit self, at: Size) {
 // Closes many gaps in one pass. `is_closed` has an item for each gap.
 internal fn Summary.close_gaps(edit self, is_closed: [Bool]) {
   require is_closed.size == @ranges.size - 1
+  claim if (old self).is_valid() { ranges.count_overflowed never called }
   claim every seen: Stream<T> {
     if (old self).describes(seen.values) { @describes(seen.values) }
   }
@@ -207,6 +212,7 @@ internal fn Summary.close_gaps(edit self, is_closed: [Bool]) {
 internal fn Summary.unite(edit self, other: Summary<T>) fails TooManyValues {
   claim fails == (old @count + other.count > Int.max_value())
   claim if fails { identical(self, old self) }
+  claim if (old self).is_valid() and other.is_valid() { ranges.count_overflowed never called }
   claim if (old self).is_valid() and other.is_valid() { @is_valid() }
   claim if succeeds and (old self).is_valid() and other.is_valid() {
     ranges.is_union(@ranges, old @ranges + other.ranges)
@@ -222,8 +228,7 @@ internal fn Summary.unite(edit self, other: Summary<T>) fails TooManyValues {
 
   @count = @count.checked_add(other.count) else fail TooManyValues {}
 
-  var parts = @ranges + other.ranges
-  parts.sort_with((a, b) => a.low < b.low)
+  parts = ranges.sorted(@ranges + other.ranges)
   @ranges = ranges.join(parts, List.filled(parts.size, false))
   proof if (old self).is_valid() and other.is_valid() {
     ranges.union_of_reordered(@ranges, parts, old @ranges + other.ranges)

@@ -46,6 +46,7 @@ pub fn Summarizer.new(capacity: Capacity, take measure: fn(T, T) -> Gap) -> Summ
 pub fn Summarizer.add(edit self, value: T) fails Unordered | TooManyValues {
   claim fails == (value != value or old @summary.count == Int.max_value())
   claim if fails { identical(self, old self) }
+  claim if (old self).is_valid() { ranges.count_overflowed never called }
   claim every seen: Stream<T> {
     if succeeds and (old @summary).describes(seen.values) {
       @summary.describes(seen.values + [value])
@@ -77,6 +78,7 @@ fn Summarizer.close_narrowest(edit self, point: Size) {
   require @summary.ranges.size > @capacity, point < @summary.ranges.size
   spec united = old @summary.ranges
   spec was_valid = (old self).is_valid_but_for(point)
+  claim if (old @summary).is_valid() { ranges.count_overflowed never called }
   claim @summary.count == old @summary.count and identical(@measure, old @measure)
   claim every seen: Stream<T> {
     if (old @summary).describes(seen.values) { @summary.describes(seen.values) }
@@ -124,6 +126,7 @@ pub fn Summarizer.add_all(edit self, values: [T]) fails Unordered | TooManyValue
   claim fails
     == (values.any(value => value != value) or old @summary.count + values.size > Int.max_value())
   claim if fails { identical(self, old self) }
+  claim if (old self).is_valid() { ranges.count_overflowed never called }
   claim every seen: Stream<T> {
     if succeeds and (old @summary).describes(seen.values) {
       @summary.describes(seen.values + values)
@@ -142,6 +145,7 @@ pub fn Summarizer.add_all(edit self, values: [T]) fails Unordered | TooManyValue
   spec var layouts: List<Layout<T>> = [Layout { ranges: start }]
   for at, value in values {
     invariant @summary.count == old @summary.count + at
+    invariant if (old self).is_valid() { @is_valid() }
     invariant every seen: Stream<T> {
       if (old @summary).describes(seen.values) { @summary.describes(seen.values + values[..at]) }
     }
@@ -149,7 +153,7 @@ pub fn Summarizer.add_all(edit self, values: [T]) fails Unordered | TooManyValue
     invariant layouts.size == at + 1 and identical(layouts[0].ranges, start)
     invariant identical(layouts[at].ranges, @summary.ranges)
     invariant if (old self).is_valid() {
-      @is_valid() and closing.is_history(layouts, values[..at], @capacity, @measure)
+      closing.is_history(layouts, values[..at], @capacity, @measure)
     }
 
     @add(value)
@@ -174,6 +178,7 @@ pub fn Summarizer.add_all(edit self, values: [T]) fails Unordered | TooManyValue
 pub fn Summarizer.merge(edit self, other: Summary<T>) fails TooManyValues {
   claim fails == (old @summary.count + other.count > Int.max_value())
   claim if fails { identical(self, old self) }
+  claim if (old self).is_valid() and other.is_valid() { ranges.count_overflowed never called }
   claim if (old self).is_valid() and other.is_valid() { @is_valid() }
   claim every ours: Stream<T> {
     every theirs: Stream<T> {

@@ -1,0 +1,66 @@
+// Shows that no call of the package can panic or hang. The counts only fit because a summary is
+// valid, which its type doesn't say (see covering.stet), so `never panics` is here and not on
+// the calls themselves. Only proved.stet imports this.
+
+import /covering { Capacity, Condition, Range, Summarizer, Summary }
+import /src/ranges { count_overflowed }
+
+pub type Call<T: Ordered + Owned + Copy> =
+  | add(T)
+  | add_all(List<T>)
+  | merge(List<Range<T>>)
+  | ask(Condition<T>)
+
+// Makes any series of calls, and carries on after those that fail.
+pub fn try_each_call<T: Ordered + Owned + Copy, Gap: Ordered + Owned + Copy>(
+  calls: [Call<T>],
+  capacity: Capacity,
+  take measure: fn(T, T) -> Gap,
+) {
+  claim never panics except [count_overflowed]
+  claim count_overflowed never called
+  claim terminates
+
+  var summarizer = Summarizer.new(capacity, measure)
+  for call in calls {
+    invariant summarizer.is_valid()
+
+    match call {
+      :add(value) => summarizer.add(value) catch _ {}
+      :add_all(values) => summarizer.add_all(values) catch _ {}
+      :merge(saved) => if Summary.of_ranges(saved) is some(other) {
+        summarizer.merge(other) catch _ {}
+      }
+      :ask(condition) => ask(summarizer.summary, condition)
+    }
+  }
+}
+
+// The prover only follows asking to the end in a function of its own.
+fn ask<T: Ordered + Owned + Copy>(summary: Summary<T>, condition: Condition<T>) {
+  proved require summary.is_valid()
+  claim never panics
+
+  _ = summary.ask(condition)
+  _ = summary.count_matches(condition)
+}
+
+// Between them, these reach every way to make or use a condition. `any_of` halves its list at each
+// level, so it recurses at most 48 deep, but a claim can't say so.
+pub fn make_condition<T: Ordered + Owned + Copy>(
+  low: T,
+  high: T,
+  values: [T],
+  others: [Condition<T>],
+) -> Bool {
+  claim never panics except ["deep recursion"]
+  claim terminates
+
+  made = [
+    Condition.anything(),
+    Condition.below(low),
+    Condition.between(low, high),
+    Condition.one_of(values),
+  ]
+  Condition.all_of(made).or(Condition.any_of(others)).matches(low)
+}
