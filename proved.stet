@@ -94,3 +94,10 @@ pub fn with_texts(trial: Trial<Text>) { try_each_law(trial, gaps.texts) }
 pub fn with_moments(trial: Trial<Moment>) { try_each_law(trial, gaps.moments) }
 
 pub fn with_floats(trial: Trial<F64>) { try_each_law(trial, gaps.floats) }
+
+// A tuple can have a NaN inside it and still be less than another, which has caused two bugs.
+pub fn with_pairs(trial: Trial<(Int, F64)>) { try_each_law(trial, pair_gap) }
+
+fn pair_gap(low: (Int, F64), high: (Int, F64)) -> (i128, F64) {
+  (gaps.ints(low.0, high.0), gaps.floats(low.1, high.1))
+}

@@ -42,8 +42,8 @@ pub fn Condition.at_least(bound: T) -> Condition<T> fails Unordered {
   claim fails == (bound != bound)
   claim if succeeds {
     every value: T {
-      result.matches(value) == (value >= bound)
-        and result.matches_just_above(value) == (value >= bound)
+      result.matches(value) == (value == value and value >= bound)
+        and result.matches_just_above(value) == (value == value and value >= bound)
     }
   }
 
@@ -55,8 +55,8 @@ pub fn Condition.above(bound: T) -> Condition<T> fails Unordered {
   claim fails == (bound != bound)
   claim if succeeds {
     every value: T {
-      result.matches(value) == (value > bound)
-        and result.matches_just_above(value) == (value >= bound)
+      result.matches(value) == (value == value and value > bound)
+        and result.matches_just_above(value) == (value == value and value >= bound)
     }
   }
 
@@ -68,8 +68,8 @@ pub fn Condition.below(bound: T) -> Condition<T> fails Unordered {
   claim fails == (bound != bound)
   claim if succeeds {
     every value: T {
-      result.matches(value) == (value < bound)
-        and result.matches_just_above(value) == (value < bound)
+      result.matches(value) == (value == value and value < bound)
+        and result.matches_just_above(value) == (value == value and value < bound)
     }
   }
 
@@ -80,8 +80,8 @@ pub fn Condition.at_most(bound: T) -> Condition<T> fails Unordered {
   claim fails == (bound != bound)
   claim if succeeds {
     every value: T {
-      result.matches(value) == (value <= bound)
-        and result.matches_just_above(value) == (value < bound)
+      result.matches(value) == (value == value and value <= bound)
+        and result.matches_just_above(value) == (value == value and value < bound)
     }
   }
 
@@ -93,8 +93,8 @@ pub fn Condition.between(low: T, high: T) -> Condition<T> fails Unordered {
   claim fails == (low != low or high != high)
   claim if succeeds {
     every value: T {
-      result.matches(value) == (low <= value <= high)
-        and result.matches_just_above(value) == (low <= value < high)
+      result.matches(value) == (value == value and low <= value <= high)
+        and result.matches_just_above(value) == (value == value and low <= value < high)
     }
   }
 
@@ -258,8 +258,9 @@ pub spec fn Condition.most_in(self, range: Range<T>, outcome: Bool) -> Int {
 // Whether there's a place within a range at which the condition has this outcome.
 spec fn Condition.can_give(self, range: Range<T>, outcome: Bool) -> Bool {
   any value: T {
-    (range.low <= value <= range.high and @matches(value) == outcome)
-      or (range.low <= value < range.high and @matches_just_above(value) == outcome)
+    at_value = range.low <= value <= range.high and @matches(value) == outcome
+    above_value = range.low <= value < range.high and @matches_just_above(value) == outcome
+    value == value and (at_value or above_value)
   }
 }
 

@@ -112,11 +112,11 @@ pub spec fn are_sorted<T: Ordered + Owned + Copy>(ranges: [Range<T>]) -> Bool {
   }
 }
 
-// Every value lies within a range. Both ends of each range are among the values, and its count is
-// exactly the number of values within it.
+// Every value lies within a range, and none holds a NaN. Both ends of each range are among the
+// values, and its count is exactly the number of values within it.
 pub spec fn describe<T: Ordered + Owned + Copy>(ranges: [Range<T>], values: [T]) -> Bool {
   (every value in values {
-    any range in ranges { range.low <= value <= range.high }
+    value == value and any range in ranges { range.low <= value <= range.high }
   })
     and (every range in ranges { values.has(range.low) and values.has(range.high) })
     and every range in ranges {

@@ -20,6 +20,13 @@ test "a NaN can't be a bound, and matches nothing" {
   expect not Condition.below(1.0).matches(nan) and not Condition.at_least(1.0).matches(nan)
 }
 
+test "nor does a value with a NaN inside it, though it's above the bound" {
+  bound = (0, 0.0)
+  value = (1, 0.0 / 0.0)
+  expect value > bound
+  expect not Condition.above(bound).matches(value) and not Condition.at_most(bound).matches(value)
+}
+
 test "the two zeros are the same value" {
   expect Condition.equal_to(0.0).matches(-0.0)
   expect Condition.equal_to(0.0).and(Condition.equal_to(-0.0)).matches(0.0)

@@ -42,6 +42,7 @@ proof fn bounds_for_range<T: Ordered + Owned + Copy>(
   last: Size,
 ) {
   require range.is_possible(), values.has(range.low), values.has(range.high)
+  require every value in values { value == value }
   require range.count == values.count(value => range.low <= value <= range.high)
   require is_position(condition.cuts, place_of(range.low), first),
     is_position(condition.cuts, place_of(range.high), last)
