@@ -58,6 +58,8 @@ fn tells_while_there_is_room<T: Ordered + Owned + Copy, Gap: Ordered + Owned + C
       summarizer.summary.count == at and summarizer.summary.ranges.all(range => range.is_point())
     }
 
+    // Each range has a value, so there's still room.
+    prove summarizer.summary.ranges.size <= summarizer.summary.count
     summarizer.add(value)
   }
 

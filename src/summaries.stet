@@ -177,7 +177,6 @@ internal fn Summary.close_gap(edit self, at: Size) {
     if (old self).describes(seen.values) { @describes(seen.values) }
   }
 
-  prove if @is_valid() { 0 < @ranges[at].count + @ranges[at + 1].count <= @count }
   later = @ranges.remove(at + 1)
   @ranges[at].absorb(later)
   proof if (old self).is_valid() {

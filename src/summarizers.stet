@@ -18,7 +18,9 @@ pub type Summarizer<T: Ordered + Owned + Copy, Gap: Ordered + Owned + Copy> {
   // stream.
   floor: Gap? = none,
 }
-  claim every method { @capacity == old @capacity }
+  claim every method {
+    @capacity == old @capacity and identical(@measure, old @measure)
+  }
   claim every method except [merge] {
     if (old self).is_valid() { @is_valid() }
   }
@@ -37,6 +39,7 @@ pub spec fn Summarizer.is_valid(self) -> Bool {
 // `:cannot_tell`, but never for a wrong one.
 pub fn Summarizer.new(capacity: Capacity, take measure: fn(T, T) -> Gap) -> Summarizer<T, Gap> {
   claim result.is_valid() and result.summary.describes([]) and result.capacity == capacity
+  claim identical(result.measure, old measure)
 
   Summarizer { summary: Summary.empty(), capacity, measure }
 }
@@ -59,10 +62,23 @@ pub fn Summarizer.add(edit self, value: T) fails Unordered | TooManyValues {
     closing.keeps_widest(@summary.ranges, parts, [value], @capacity, @measure)
   }
 
+  // While there's room, no range grows wider.
+  claim if (old self).is_valid() and old @summary.ranges.size < @capacity {
+    every range in @summary.ranges {
+      range.is_point() or any was in old @summary.ranges {
+        identical(was.low, range.low) and identical(was.high, range.high)
+      }
+    }
+  }
+
   inserted = @summary.insert(value)
+
+  // These are the ranges that `keeps_widest` says exist.
   spec united = Layout { ranges: @summary.ranges }
   if inserted is some(point) and @summary.ranges.size > @capacity {
     @close_narrowest(point)
+
+    // The prover can find them by itself, but only by a long search.
     proof if (old self).is_valid() {
       closing.keeps_widest_of(united, @summary.ranges, parts, [value], @capacity, @measure)
     }
@@ -79,7 +95,7 @@ fn Summarizer.close_narrowest(edit self, point: Size) {
   spec united = old @summary.ranges
   spec was_valid = (old self).is_valid_but_for(point)
   claim if (old @summary).is_valid() { ranges.count_overflowed never called }
-  claim @summary.count == old @summary.count and identical(@measure, old @measure)
+  claim @summary.count == old @summary.count
   claim every seen: Stream<T> {
     if (old @summary).describes(seen.values) { @summary.describes(seen.values) }
   }
@@ -150,7 +166,6 @@ pub fn Summarizer.add_all(edit self, values: [T]) fails Unordered | TooManyValue
       if (old @summary).describes(seen.values) { @summary.describes(seen.values + values[..at]) }
     }
 
-    invariant layouts.size == at + 1 and identical(layouts[0].ranges, start)
     invariant identical(layouts[at].ranges, @summary.ranges)
     invariant if (old self).is_valid() {
       closing.is_history(layouts, values[..at], @capacity, @measure)

@@ -76,9 +76,6 @@ proof fn tightest_for_range<T: Ordered + Owned + Copy>(
   claim condition.can_give(range, at_low)
   claim condition.can_give(range, not at_low) == (first != last)
 
-  cuts_rise(condition)
-  holds_by_position(condition.starts_true, condition.cuts, place_of(range.low), first)
-  holds_by_position(condition.starts_true, condition.cuts, place_of(range.high), last)
   if first == last {
     prove every place: Cut<T> {
       if place_of(range.low) <= place <= place_of(range.high) {
@@ -90,6 +87,8 @@ proof fn tightest_for_range<T: Ordered + Owned + Copy>(
   } else {
     cut = condition.cuts[first]
     holds_by_position(condition.starts_true, condition.cuts, cut, first + 1)
+
+    // This is the place that `can_give` says exists.
     prove if cut.is_after {
       range.low <= cut.value < range.high and condition.matches_just_above(cut.value) != at_low
     } else {
