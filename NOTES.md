@@ -16,6 +16,9 @@
 4. An answer of none, some or all is never wrong, so a search never skips a batch that it needs.
 5. A summary never has more ranges than I allowed.
 6. A gap is only closed when space runs out, and then it's the narrowest.
+7. I'm only told "can't tell" when the ranges leave the answer open, so a search in an open gap skips
+   the batch.
+8. A summary that I stored can be read by every later version.
 
 ## Other rules
 - Any two values are taken to have others between them. So "above 3 and below 4" may get
@@ -23,6 +26,7 @@
 - A merge joins ranges that overlap even if there's room, since nothing says how their counts split.
 - A closed gap never reopens, so the ranges depend on the order of the adds and merges.
 - Of equally narrow gaps, one beside the value that's being added closes first, and then the lowest.
+  In a merge it's the lowest, whichever summary it came from.
 - A gap that measures as NaN, or as a width with a NaN inside it, counts as the widest.
 - Making a condition from a NaN fails with `Unordered`, and a NaN matches no condition, even a `not`.
 - 0.0 and -0.0 are the same value, and texts are ordered by their bytes.

@@ -80,23 +80,39 @@ bench/main.stet gave about these times, on streams of two million Ints.
 | `merge` into half the space | 300 ns | 1.5 µs | 60 µs |
 
 ## What's proved
-These are proved for Ints, floats, moments and texts, with any measure whose widths have the same type
-as the ready-made one's. They're about calls that return.
+These are proved for Ints, floats, moments, texts and pairs of an Int and a float. They hold with any
+measure whose widths have the same type as the ready-made one's, or for pairs, are an `(i128, F64)`.
 - After any adds and merges, every value lies within a range. Ranges never overlap, their ends are
   values that were added, and each count and the total are exact.
 - An answer of none, some or all is never wrong, and the real number of matches is within the bounds
   of `count_matches`.
+- Those bounds are as tight as the ranges allow, and `:cannot_tell` is only the answer when they leave
+  it open. So a search for a value or a range that lies in an open gap always gets `:no_match`. This
+  takes any two values to have others between them, even 3 and 4 (see NOTES.md).
 - Each condition, and each combination, matches just the values that its name says.
 - A summarizer never keeps more ranges than its capacity.
-- `add` only closes a gap when space has run out, and then no other gap is narrower.
+- `add`, `add_all` and `merge` only close as many gaps as they must, and those are the narrowest, with
+  ties settled as NOTES.md says. `add_all` chooses again after each value. A merge also joins the
+  ranges that overlap.
 - Adding and merging only fail for the two reasons above, and then change nothing.
 - `Summary.of_ranges` accepts just the lists of ranges that rise without overlapping, whose counts fit
   their ends, and whose total fits in an Int.
+- With the ready-made measures, no series of adds, merges and questions can panic or hang, and nor can
+  making or combining conditions.
+
+Where the proofs stop:
+- They don't cover other types, such as your own records. Your build doesn't prove them again.
+- They don't cover a measure of yours that panics or hangs. After such a panic, drop the summarizer.
+- They don't cover running out of memory, or out of stack in `one_of`, `any_of` and `all_of`, which
+  recurse once for each halving of their list.
+- They rely on what Stet's library says of itself, such as that its sort is stable.
 
 These are only tested:
-- That a merge closes the narrowest gaps, and no more of them than it has to.
-- That the bounds are as tight as the ranges allow, and that `:cannot_tell` is only the answer when
-  they leave it open. NOTES.md has one exception, for neighboring Ints.
-- The ready-made measures, and reading back JSON and bytes.
+- Saving and reading JSON and bytes: fixed samples for Ints, floats, moments and texts, generated
+  summaries, and copies that are cut short or have a wrong byte. What's read goes through `of_ranges`.
+- That the ready-made measures give sensible widths, and that a measure is only called with a lower
+  and a higher value.
+- Using the package from another program, with its own records, distinct types, decimals and tuples.
 
-Some indexes and sums, and the order of a condition's bounds, are checked at run time.
+Some indexes and sums, and the order of a condition's bounds, are still checked at run time, and
+`stet add` counts them as guards that could panic. For the types above, they're proved never to fail.

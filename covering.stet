@@ -3,7 +3,8 @@
 //
 // No type here has a claim on its values, and no function has a `proved require`. Each importer
 // would have to prove those again for their own types, which takes minutes and can fail. So the
-// calls claim that they keep `is_valid` or `describes` instead.
+// calls claim that they keep `is_valid` or `describes` instead. test/importing.sh checks that an
+// importer's proof stays quick.
 
 pub module
 
