@@ -97,6 +97,7 @@ measure whose widths have the same type as the ready-made one's, or for pairs, a
 - Adding and merging only fail for the two reasons above, and then change nothing.
 - `Summary.of_ranges` accepts just the lists of ranges that rise without overlapping, whose counts fit
   their ends, and whose total fits in an Int.
+- A summary that's saved as bytes reads back as it was, and its JSON holds exactly its ranges.
 - With the ready-made measures, no series of adds, merges and questions can panic or hang, and nor can
   making or combining conditions.
 
@@ -108,8 +109,9 @@ Where the proofs stop:
 - They rely on what Stet's library says of itself, such as that its sort is stable.
 
 These are only tested:
-- Saving and reading JSON and bytes: fixed samples for Ints, floats, moments and texts, generated
-  summaries, and copies that are cut short or have a wrong byte. What's read goes through `of_ranges`.
+- Reading JSON back into a Summary, which passes its ranges to `of_ranges`.
+- That neither format changes, and that a copy that's cut short or has a wrong byte is refused or
+  still makes a working summary. There are fixed samples for Ints, floats, moments and texts.
 - That the ready-made measures give sensible widths, and that a measure is only called with a lower
   and a higher value.
 - Using the package from another program, with its own records, distinct types, decimals and tuples.

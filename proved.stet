@@ -1,7 +1,9 @@
 // This file is only here for its proofs, and the package's users can't import it. Generic code is
 // proved for the types that it's called with, so this calls it with each kind of value.
 
-import ./covering { Capacity, Condition, Summarizer, Summary }
+import bytes { Anywhere, Bytes }
+import json { Json }
+import ./covering { Capacity, Condition, Range, Summarizer, Summary }
 import ./gaps
 import ./src/proofs/panics { Call }
 
@@ -66,6 +68,14 @@ fn tells_while_there_is_room<T: Ordered + Owned + Copy, Gap: Ordered + Owned + C
   summarizer.summary.ask(trial.condition) != :cannot_tell
 }
 
+// A stored summary reads back as it was. The prover can't follow JSON's reader from the ranges to a
+// Summary, so that claim stops at the ranges.
+proof fn reads_back<T: Ordered + Owned + Copy + Json + Bytes<Anywhere>>(summary: Summary<T>) {
+  require summary.is_valid()
+  claim bytes.try_decode<Summary<T>>(bytes.encode(summary)) == summary
+  claim json.try_decode<List<Range<T>>>(json.encode(summary)) == summary.ranges
+}
+
 pub data Trial<T: Ordered + Owned + Copy> {
   first: List<T>,
   first_capacity: Capacity,
@@ -78,13 +88,14 @@ pub data Trial<T: Ordered + Owned + Copy> {
   high: T,
 }
 
-fn try_each_law<T: Ordered + Owned + Copy, Gap: Ordered + Owned + Copy>(
+fn try_each_law<T: Ordered + Owned + Copy + Json + Bytes<Anywhere>, Gap: Ordered + Owned + Copy>(
   trial: Trial<T>,
   take measure: fn(T, T) -> Gap,
 ) {
   _ = answers_truly(trial, measure)
   _ = skips_open_gaps(trial)
   _ = tells_while_there_is_room(trial, measure)
+  proof if trial.saved.is_valid() { reads_back(trial.saved) }
   panics.try_each_call(trial.calls, trial.first_capacity, measure)
   _ = panics.make_condition(trial.low, trial.high, trial.first, [trial.condition])
 }
