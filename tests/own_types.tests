@@ -1,0 +1,61 @@
+// The proofs cover five types, and the package takes any that has `<`.
+
+import bytes { Anywhere, Bytes }
+import covering { Condition, Summarizer, Summary }
+import json { Json }
+import time
+import ./helpers { Few, is_true_of }
+
+data Reading is Json, Bytes { is_indoors: Bool, levels: List<F32>, room: Text }
+
+Reading is Ordered
+
+type Trial<T: Owned + Copy> { first: List<T>, second: List<T>, bounds: List<T>, capacity: Few }
+
+// Makes two summaries, stores one in each format, merges them, and searches between two bounds.
+fn check_search<T: Ordered + Owned + Copy + Json + Bytes<Anywhere>>(trial: Trial<T>) {
+  Trial { first, second, bounds, capacity } = trial
+  (ours, theirs) = (without_nans(first), without_nans(second))
+  var merged = Summarizer<T, T>.new(capacity, higher)
+  merged.merge(json.decode<Summary<T>>(json.encode(summarize(ours, capacity))))
+  stored = bytes.encode(summarize(theirs, capacity))
+  merged.merge(bytes.try_decode<Summary<T>>(stored) else panic("its bytes were refused"))
+
+  values = ours + theirs
+  expect is_true_of(merged.summary, values)
+  expect merged.summary.ranges.size <= capacity
+
+  places = without_nans(bounds.first_items(2)) + values.first_items(2)
+  for low in places {
+    for high in places {
+      matching = values.count(value => low <= value <= high)
+      count = merged.summary.count_matches(Condition.between(low, high))
+      expect count.at_least <= matching <= count.at_most
+    }
+  }
+}
+
+fn summarize<T: Ordered + Owned + Copy>(values: [T], capacity: Few) -> Summary<T> {
+  var summarizer = Summarizer<T, T>.new(capacity, higher)
+  summarizer.add_all(values)
+  summarizer.summary
+}
+
+// A measure for any type.
+fn higher<T: Ordered + Owned + Copy>(low: T, high: T) -> T {
+  require low < high
+
+  high
+}
+
+fn without_nans<T: Ordered + Owned + Copy>(values: [T]) -> List<T> {
+  values.filter(value => value == value)
+}
+
+test "a search finds every record" (trial: Trial<Reading>) { check_search(trial) }
+
+test "and every key of bytes" (trial: Trial<List<u8>>) { check_search(trial) }
+
+test "and every number too wide for an Int" (trial: Trial<i128>) { check_search(trial) }
+
+test "and every date" (trial: Trial<time.Date>) { check_search(trial) }
