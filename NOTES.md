@@ -8,6 +8,16 @@
   a search skips the batch.
 - **Is a combination about one value or several columns?** One value. A program with several columns
   keeps a summary for each.
+- **How many is "a few"?** We take it to be up to a few thousand, but refuse no capacity. With tens
+  of thousands, a million adds take a minute or so. Making that fast needs a tree of ranges and a heap
+  of gaps, in place of the list that callers read.
+- **Should it know that no Int lies between 200 and 201?** It doesn't. Asked whether the values of a
+  range from 200 to 201 are `one_of([200, 201])`, it may say `:cannot_tell`, which costs a read. To
+  do better, the caller would have to say which values are neighbors.
+- **Should a stored summary notice that it's no longer true?** It has no checksum, and doesn't record
+  its values' type. So a changed digit, or a record type whose fields were reordered, can give a wrong
+  "none". Guarding against those is left to the program that stores it.
+- **Must every later version read a stored summary?** The spec doesn't say. Rule 8 promises it.
 
 ## Rules that must always hold
 1. Every value that I added lies within a kept range, also after merges.
@@ -28,5 +38,7 @@
 - Of equally narrow gaps, one beside the value that's being added closes first, and then the lowest.
   In a merge it's the lowest, whichever summary it came from.
 - A gap that measures as NaN, or as a width with a NaN inside it, counts as the widest.
+- `gaps.floats` rounds, so gaps that differ by less than an F64 can show are equally narrow. The gap
+  from -1e308 to 1e308 is as wide as one that ends at infinity.
 - Making a condition from a NaN fails with `Unordered`, and a NaN matches no condition, even a `not`.
 - 0.0 and -0.0 are the same value, and texts are ordered by their bytes.

@@ -36,7 +36,7 @@ demo/main.stet is a tiny log store to start from. Build it with
 ## Summarizing
 | Call | What it does |
 |-|-|
-| `Summarizer.new(capacity, measure)` | Starts a summary of at most `capacity` ranges. A point counts as one. |
+| `Summarizer.new(capacity, measure)` | Starts a summary of at most `capacity` ranges. A point counts as one. A capacity under 1 panics. |
 | `add(value)`, `add_all(values)` | Adds values, in any order. |
 | `merge(summary)` | Adds what another summary stands for. Merge into a new summarizer to shrink a summary, or to carry on with a saved one. |
 | `summary` | The `Summary` so far. It has `ranges`, each with a `low`, a `high` and a `count`, and a total `count`. |
@@ -49,6 +49,10 @@ skips, but never for a wrong answer.
 A Summary can be written as JSON or bytes, by itself or in a record of yours. For a format of your
 own, save its `ranges`, and pass them to `Summary.of_ranges`. Either way, ranges that no summary could
 have are refused. Damage that leaves them plausible can't be seen, so use a checksum if you need one.
+
+A saved summary of your own type is only true if its values read back whole, and in the same order.
+So don't `skip` a field of that type, and rebuild your summaries if you reorder its fields. Otherwise
+they may be accepted, and then skip a batch that matches.
 
 Adding a NaN fails with `Unordered`, and a total over 2^63 - 1 fails with `TooManyValues`. A call that
 fails changes nothing.
@@ -75,9 +79,14 @@ bench/main.stet gave about these times, on streams of two million Ints.
 |-|-|-|-|
 | `add`, scattered values | 10 ns | 10 ns | 60 ns |
 | `add`, rising values | 40 ns | 40 ns | 50 ns |
+| `add`, falling values | 50 ns | 90 ns | 750 ns |
 | `add` at its worst, when it measures every gap | 150 ns | 600 ns | 8 µs |
 | `ask` about a value | 60 ns | 300 ns | 4 µs |
 | `merge` into half the space | 300 ns | 1.5 µs | 60 µs |
+
+Keep the capacity to a few thousand at most, since an `add` that closes a gap may go through every
+range. With 1,024 ranges, batches of 10,000 scattered values took 1.4 µs a value. With 65,536, one
+batch of a million took over a minute.
 
 ## What's proved
 These are proved for Ints, floats, moments, texts and pairs of an Int and a float. They hold with any
@@ -91,9 +100,9 @@ measure whose widths have the same type as the ready-made one's, or for pairs, a
   takes any two values to have others between them, even 3 and 4 (see NOTES.md).
 - Each condition, and each combination, matches just the values that its name says.
 - A summarizer never keeps more ranges than its capacity.
-- `add`, `add_all` and `merge` only close as many gaps as they must, and those are the narrowest, with
-  ties settled as NOTES.md says. `add_all` chooses again after each value. A merge also joins the
-  ranges that overlap.
+- `add`, `add_all` and `merge` only close as many gaps as they must, and those are the narrowest by
+  your measure, with ties settled as NOTES.md says. `add_all` chooses again after each value. A merge
+  also joins the ranges that overlap.
 - Adding and merging only fail for the two reasons above, and then change nothing.
 - `Summary.of_ranges` accepts just the lists of ranges that rise without overlapping, whose counts fit
   their ends, and whose total fits in an Int.
@@ -114,7 +123,10 @@ These are only tested:
   still makes a working summary. There are fixed samples for Ints, floats, moments and texts.
 - That the ready-made measures give sensible widths, and that a measure is only called with a lower
   and a higher value.
-- Using the package from another program, with its own records, distinct types, decimals and tuples.
+- Other types: generated searches of records, byte keys, i128s and dates, and a fixed example each of
+  another program's records, distinct types, decimals and tuples.
 
 Some indexes and sums, and the order of a condition's bounds, are still checked at run time, and
-`stet add` counts them as guards that could panic. For the types above, they're proved never to fail.
+`stet add` counts them as guards that could panic. For the five types at the top of this section,
+they're proved never to fail. Your build can't see that, so it rejects calls such as `add_all` and
+`ask` under `must not panic`. It accepts them under `must only panic explicitly`.
