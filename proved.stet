@@ -70,7 +70,7 @@ fn tells_while_there_is_room<T: Ordered + Owned + Copy, Gap: Ordered + Owned + C
 
 // A stored summary reads back as it was. The prover can't follow JSON's reader from the ranges to a
 // Summary, so that claim stops at the ranges.
-proof fn reads_back<T: Ordered + Owned + Copy + Json + Bytes<Anywhere>>(summary: Summary<T>) {
+pub proof fn reads_back<T: Ordered + Owned + Copy + Json + Bytes<Anywhere>>(summary: Summary<T>) {
   require summary.is_valid()
   claim bytes.try_decode<Summary<T>>(bytes.encode(summary)) == summary
   claim json.try_decode<List<Range<T>>>(json.encode(summary)) == summary.ranges
@@ -95,9 +95,11 @@ fn try_each_law<T: Ordered + Owned + Copy + Json + Bytes<Anywhere>, Gap: Ordered
   _ = answers_truly(trial, measure)
   _ = skips_open_gaps(trial)
   _ = tells_while_there_is_room(trial, measure)
-  proof if trial.saved.is_valid() { reads_back(trial.saved) }
   panics.try_each_call(trial.calls, trial.first_capacity, measure)
   _ = panics.make_condition(trial.low, trial.high, trial.first, [trial.condition])
+
+  // Nothing here needs this lemma, but citing it has it proved for each type.
+  proof if trial.saved.is_valid() { reads_back(trial.saved) }
 }
 
 pub fn with_ints(trial: Trial<Int>) { try_each_law(trial, gaps.ints) }
