@@ -1,38 +1,32 @@
 # Notes
 
 ## Open questions about the spec
-- **Does "some" rule out "all"?** We take it that it does: `:some_match` means that one value
-  certainly matches and another certainly doesn't. If only one of those is known, the answer is
-  `:cannot_tell`.
-- **What does an empty summary answer?** Both "none" and "all" would be true. It says "none", so that
-  a search skips the batch.
-- **Is a combination about one value or several columns?** One value. A program with several columns
-  keeps a summary for each.
-- **How many is "a few"?** We take it to be up to a few thousand, but refuse no capacity. With tens
-  of thousands, a million adds take a minute or so. Making that fast needs a tree of ranges and a heap
-  of gaps, in place of the list that callers read.
-- **Should it know that no Int lies between 200 and 201?** It doesn't. Asked whether the values of a
-  range from 200 to 201 are `one_of([200, 201])`, it may say `:cannot_tell`, which costs a read. To
-  do better, the caller would have to say which values are neighbors.
-- **Should a stored summary notice that it's no longer true?** It has no checksum, and doesn't record
-  its values' type. So a changed digit, or a record type whose fields were reordered, can give a wrong
-  "none". Guarding against those is left to the program that stores it.
-- **Must every later version read a stored summary?** The spec doesn't say. Rule 8 promises it.
+None.
 
 ## Rules that must always hold
-1. Every value that I added lies within a kept range, also after merges.
+1. Every value that I added lies within a kept range, also after merges. A missing value uses no
+   range.
 2. Ranges never overlap, and both ends of each are values that I really added.
-3. Each range's count is exactly the number of my values in it, so the counts add up to my total.
-4. An answer of none, some or all is never wrong, so a search never skips a batch that it needs.
+3. Each range's count is exactly the number of my values in it. Those counts and a column's missing
+   count add up exactly to my total, also after merging and storing.
+4. An answer of none, some or all is never wrong, and nor are its bounds, so a search never skips a
+   batch that it needs. With several columns, that's about the rows that match the search one by one,
+   whatever is missing and however the columns line up.
 5. A summary never has more ranges than I allowed.
 6. A gap is only closed when space runs out, and then it's the narrowest.
-7. I'm only told "can't tell" when the ranges leave the answer open, so a search in an open gap skips
-   the batch.
-8. A summary that I stored can be read by every later version.
+7. When each column appears once, I'm only told "can't tell" if the summaries leave the answer open,
+   so a search in an open gap skips the batch.
+8. A summary or a column that I stored can be read by every later version. A stored summary serves as
+   a column with nothing missing.
+9. A call that fails changes nothing.
 
 ## Other rules
-- Any two values are taken to have others between them. So "above 3 and below 4" may get
-  `:cannot_tell`, though no Int is both.
+- "Some" rules out "all": one row certainly matches, and another is certainly false or unknown.
+- An empty summary, or a batch of no rows, answers "none", though "all" would be true too.
+- "A few" ranges means up to a few thousand, and no capacity is refused for being large.
+- Any two values, even whole numbers, are taken to have others between them. So "above 3 and below 4"
+  may get `:cannot_tell`, though no Int is both.
+- Checksums and type tags are the storing program's job.
 - A merge joins ranges that overlap even if there's room, since nothing says how their counts split.
 - A closed gap never reopens, so the ranges depend on the order of the adds and merges.
 - Of equally narrow gaps, one beside the value that's being added closes first, and then the lowest.
@@ -41,4 +35,13 @@
 - `gaps.floats` rounds, so gaps that differ by less than an F64 can show are equally narrow. The gap
   from -1e308 to 1e308 is as wide as one that ends at infinity.
 - Making a condition from a NaN fails with `Unordered`, and a NaN matches no condition, even a `not`.
+  It's neither missing nor present. In a row that a search tests, every condition on it is unknown.
 - 0.0 and -0.0 are the same value, and texts are ordered by their bytes.
+- Missing values count toward a column's total and its limit. Adding a negative number of them is
+  refused, and adding 0 changes nothing.
+- Conditions and searches follow SQL, and only true is a match. On a missing value every comparison
+  is unknown, even a backward `between`. `anything` and `all_of([])` are true, and `nothing`,
+  `one_of([])` and `any_of([])` are false.
+- A search whose columns have different totals fails, even if one part would settle it. It gives two
+  totals that differ, with the larger first.
+- A search names at least one column, since only a column says how many rows a batch has.
