@@ -7,6 +7,7 @@ part proofs/conditions
 import ./answers { MatchCount }
 import ./order { Unordered }
 import ./ranges { Range, Stream }
+import ./truths { Truth }
 
 // The place just before a value, or just after it.
 type Cut<T: Ordered + Owned + Copy> { value: T, is_after: Bool }
@@ -18,7 +19,11 @@ fn Cut.is_below(self, value: T) -> Bool {
 }
 
 // Below the first cut the condition is `starts_true`, and it flips at each cut.
-pub type Condition<T: Ordered + Owned + Copy> { starts_true: Bool, cuts: List<Cut<T>> }
+pub type Condition<T: Ordered + Owned + Copy> {
+  starts_true: Bool,
+  cuts: List<Cut<T>>,
+  if_missing: Truth,
+}
   where every at, cut in cuts {
     order.is_ordered(cut.value) and (at == 0 or cuts[at - 1] < cut)
   }
@@ -27,7 +32,7 @@ pub fn Condition.anything() -> Condition<T> {
   claim every value: T { result.matches(value) == (value == value) }
   claim every value: T { result.matches_just_above(value) == (value == value) }
 
-  Condition { starts_true: true, cuts: [] }
+  Condition { starts_true: true, cuts: [], if_missing: :yes }
 }
 
 pub fn Condition.nothing() -> Condition<T> {
@@ -35,8 +40,14 @@ pub fn Condition.nothing() -> Condition<T> {
     not result.matches(value) and not result.matches_just_above(value)
   }
 
-  Condition { starts_true: false, cuts: [] }
+  Condition { starts_true: false, cuts: [], if_missing: :no }
 }
+
+pub fn Condition.missing() -> Condition<T> {
+  Condition { starts_true: false, cuts: [], if_missing: :yes }
+}
+
+pub fn Condition.present() -> Condition<T> { Condition<T>.missing().not() }
 
 pub fn Condition.at_least(bound: T) -> Condition<T> fails Unordered {
   claim fails == (bound != bound)
@@ -48,7 +59,8 @@ pub fn Condition.at_least(bound: T) -> Condition<T> fails Unordered {
   }
 
   order.check(bound)
-  Condition { starts_true: false, cuts: [Cut { value: bound, is_after: false }] }
+  cut = Cut { value: bound, is_after: false }
+  Condition { starts_true: false, cuts: [cut], if_missing: :unknown }
 }
 
 pub fn Condition.above(bound: T) -> Condition<T> fails Unordered {
@@ -61,7 +73,8 @@ pub fn Condition.above(bound: T) -> Condition<T> fails Unordered {
   }
 
   order.check(bound)
-  Condition { starts_true: false, cuts: [Cut { value: bound, is_after: true }] }
+  cut = Cut { value: bound, is_after: true }
+  Condition { starts_true: false, cuts: [cut], if_missing: :unknown }
 }
 
 pub fn Condition.below(bound: T) -> Condition<T> fails Unordered {
@@ -135,7 +148,7 @@ pub fn Condition.not(self) -> Condition<T> {
     holds_opposite(@starts_true, @cuts, place)
   }
 
-  Condition { starts_true: not @starts_true, cuts: @cuts }
+  Condition { starts_true: not @starts_true, cuts: @cuts, if_missing: @if_missing.not() }
 }
 
 pub fn Condition.and(self, other: Condition<T>) -> Condition<T> {
@@ -191,7 +204,7 @@ pub fn Condition.and(self, other: Condition<T>) -> Condition<T> {
     if is_true != flipped(starts_true, cuts.size) { cuts.push(cut) }
   }
 
-  Condition { starts_true, cuts }
+  Condition { starts_true, cuts, if_missing: @if_missing.and(other.if_missing) }
 }
 
 pub fn Condition.or(self, other: Condition<T>) -> Condition<T> {
@@ -236,6 +249,15 @@ pub fn Condition.matches(self, value: T) -> Bool {
 
   proof holds_by_position(@starts_true, @cuts, place_of(value), @cuts_below(value))
   order.is_ordered(value) and flipped(@starts_true, @cuts_below(value))
+}
+
+// The same, for a value that may be missing. Only true is a match, and unknown isn't.
+pub fn Condition.matches_optional(self, value: T?) -> Bool { @truth_of(value) == :yes }
+
+// A NaN is unknown, so that it doesn't match a search's `not` either.
+internal fn Condition.truth_of(self, value: T?) -> Truth {
+  present = value else return @if_missing
+  if order.is_ordered(present) { Truth.of(@matches(present)) } else { :unknown }
 }
 
 // Any two values are taken to have others between them. This says whether the ones just above a

@@ -1,5 +1,5 @@
 import covering { Condition, Unordered }
-import ./formulas { Formula }
+import ./formulas { Formula, no, yes }
 
 test "a condition matches just what its formula says" (formula: Formula) {
   condition = formula.condition()
@@ -35,4 +35,31 @@ test "the two zeros are the same value" {
 test "a condition can list many values" {
   condition = Condition.one_of(List.filled_by(20_000, at => at * 7919 % 20_000 * 2))
   for value in 0..40_000 { expect condition.matches(value) == (value % 2 == 0) }
+}
+
+test "on a missing value, a condition has the truth that its formula has" (formula: Formula) {
+  expect formula.condition().matches_optional(none) == (formula.truth(none) == yes)
+  expect formula.condition().not().matches_optional(none) == (formula.truth(none) == no)
+  expect formula.condition().matches_optional(7) == formula.holds(7.0)
+}
+
+test "a comparison with a missing value is unknown, and so is its opposite" {
+  comparison = each(Condition.equal_to(1), Condition.between(5, 3), Condition.one_of([1, 2]))
+  expect not comparison.matches_optional(none) and not comparison.not().matches_optional(none)
+  expect not comparison.or(comparison.not()).matches_optional(none)
+
+  // The other side can still settle a combination.
+  expect comparison.or(Condition.missing()).matches_optional(none)
+  expect comparison.and(Condition.present()).not().matches_optional(none)
+}
+
+test "an empty list isn't a comparison" {
+  expect Condition<Int>.one_of([]).not().matches_optional(none)
+  expect Condition<Int>.any_of([]).not().matches_optional(none)
+  expect Condition<Int>.all_of([]).matches_optional(none)
+}
+
+test "a NaN is neither missing nor present" {
+  condition = each(Condition<F64>.missing(), Condition<F64>.present())
+  expect not condition.matches_optional(0.0 / 0.0)
 }
