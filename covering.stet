@@ -9,6 +9,8 @@
 pub module
 
 import ./src/answers
+import ./src/column_summarizers
+import ./src/columns
 import ./src/conditions
 import ./src/order
 import ./src/ranges
@@ -25,6 +27,12 @@ pub type Capacity = summarizers.Capacity
 pub type Summary<T: Ordered + Owned + Copy> = summaries.Summary<T>
 pub type Range<T: Ordered + Owned + Copy> = ranges.Range<T>
 
+// The same two, for values that may be missing.
+pub type ColumnSummarizer<T: Ordered + Owned + Copy, Gap: Ordered + Owned + Copy> =
+  column_summarizers.ColumnSummarizer<T, Gap>
+
+pub type Column<T: Ordered + Owned + Copy> = columns.Column<T>
+
 // What a search is looking for. Build it once, and ask each batch's summary about it.
 pub type Condition<T: Ordered + Owned + Copy> = conditions.Condition<T>
 pub type Answer = answers.Answer
@@ -32,3 +40,4 @@ pub type MatchCount = answers.MatchCount
 
 pub type Unordered = order.Unordered
 pub type TooManyValues = summaries.TooManyValues
+pub type NegativeCount = column_summarizers.NegativeCount

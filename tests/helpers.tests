@@ -1,4 +1,4 @@
-import covering { Capacity, Summarizer, Summary }
+import covering { Answer, Capacity, Column, ColumnSummarizer, MatchCount, Summarizer, Summary }
 
 // With so few of each, generated values often repeat, gaps often tie, and space soon runs out.
 pub type Small = Int where 0 <= it <= 40
@@ -22,6 +22,27 @@ pub fn summary_of(values: [Int], capacity: Capacity) -> Summary<Int> {
   var summarizer = Summarizer.new(capacity, difference)
   summarizer.add_all(values)
   summarizer.summary
+}
+
+pub fn optional_ints(values: [Small?]) -> List<Int?> {
+  values.map(value => value.map(present => Int(present)))
+}
+
+pub fn column_of(values: [Int?], capacity: Capacity) -> Column<Int> {
+  var summarizer = ColumnSummarizer.new(capacity, difference)
+  summarizer.add_all(values)
+  summarizer.column()
+}
+
+pub fn all_missing(count: Int) -> Column<Int> {
+  var summarizer = ColumnSummarizer.new(2, difference)
+  summarizer.add_missing(count)
+  summarizer.column()
+}
+
+// Writes an answer and its bounds, as in "some_match, 2 to 3".
+pub fn verdict(answer: Answer, count: MatchCount) -> Text {
+  "{answer}, {count.at_least} to {count.at_most}"
 }
 
 // Writes the ranges as in "1..5 x3, 9 x1".
