@@ -1,7 +1,7 @@
 // The proofs cover five types, and the package takes any that has `<`.
 
 import bytes { Anywhere, Bytes }
-import covering { Condition, Summarizer, Summary }
+import covering { Column, Condition, Summarizer, Summary }
 import json { Json }
 import time
 import ./helpers { Few, is_true_of }
@@ -24,6 +24,11 @@ fn check_search<T: Ordered + Owned + Copy + Json + Bytes<Anywhere>>(trial: Trial
   values = ours + theirs
   expect is_true_of(merged.summary, values)
   expect merged.summary.ranges.size <= capacity
+
+  column = Column.of_ranges(merged.summary.ranges, bounds.size) else panic("not a column")
+  expect json.try_decode<Column<T>>(json.encode(column)) == column
+  expect bytes.try_decode<Column<T>>(bytes.encode(column)) == column
+  expect bytes.try_decode<Column<T>>(stored) == Column.of(summarize(theirs, capacity))
 
   places = without_nans(bounds.first_items(2)) + values.first_items(2)
   for low in places {

@@ -3,7 +3,7 @@
 
 import bytes { Anywhere, Bytes }
 import codec
-import covering { Condition, Range, Summarizer, Summary }
+import covering { Column, Condition, Range, Summarizer, Summary }
 import json { Json }
 import covering/gaps
 import ./helpers { Few }
@@ -67,6 +67,13 @@ fn check_format<T: Ordered + Owned + Copy + Json + Bytes<Anywhere>>(sample: Samp
   expect json.try_decode<Summary<T>>(sample.json) == summary
   expect bytes.encode(summary) == from_hex(sample.hex)
   expect json.encode(summary) == sample.json
+
+  // It's also a column with nothing missing.
+  column = Column.of(summary)
+  expect bytes.try_decode<Column<T>>(from_hex(sample.hex)) == column
+  expect json.try_decode<Column<T>>(sample.json) == column
+  expect bytes.encode(column) == from_hex(sample.hex)
+  expect json.encode(column) == sample.json
 }
 
 test "stored summaries are read, and new ones are written the same way" {

@@ -1,0 +1,114 @@
+import bytes { Bytes }
+import codec
+import covering { Column, ColumnSummarizer, Condition, Range, Summary }
+import json { Json }
+import ./helpers {
+  Few, Small, all_missing, column_of, difference, optional_ints, sketch, summary_of,
+}
+
+fn delays() -> Column<Int> { column_of([10, 12, 14, 900, none, none], 2) }
+
+// Every later version has to read these. In bytes, e0 is an end that isn't there.
+const delays_json = `[{"low":10,"high":14,"count":3},{"low":900,"high":900,"count":1},{"count":2}]`
+const delays_hex = "a3 03 d025 2084 45e4  0a 0e 03  198403 198403 01  e0 e0 02"
+
+fn delays_bytes() -> List<u8> {
+  codec.from_hex(delays_hex.replace(" ", "")) else panic("not hex")
+}
+
+test "a stored column is read, and a new one is written the same way" {
+  expect json.try_decode<Column<Int>>(delays_json) == delays()
+  expect bytes.try_decode<Column<Int>>(delays_bytes()) == delays()
+  expect json.encode(delays()) == delays_json
+  expect bytes.encode(delays()) == delays_bytes()
+}
+
+type Format = as_json | as_bytes | of_its_own
+
+fn Format.round_trip(self, column: Column<Int>) -> Column<Int>? {
+  match self {
+    :as_json => json.try_decode(json.encode(column))
+    :as_bytes => bytes.try_decode(bytes.encode(column))
+    :of_its_own => Column.of_ranges(column.present.ranges, column.missing)
+  }
+}
+
+test "any column reads back" (values: List<Small?>, capacity: Few, format: Format) {
+  column = column_of(optional_ints(values), capacity)
+  expect format.round_trip(column) == column
+}
+
+test "so does the largest count of missing values" {
+  expect each(Format.all).round_trip(all_missing(Int.max_value())) == all_missing(Int.max_value())
+}
+
+test "missing values survive storing and then merging" {
+  format = each(Format.all)
+  var summarizer = ColumnSummarizer.new(1, difference)
+  for column in [delays(), all_missing(3)] {
+    summarizer.merge(format.round_trip(column) else panic("it was refused"))
+  }
+
+  merged = summarizer.column()
+  expect (sketch(merged.present), merged.missing, merged.count) == ("10..900 x4", 5, 9)
+}
+
+test "a stored summary is a column with nothing missing" {
+  column = json.decode<Column<Int>>(`[{"low":1,"high":5,"count":3}]`)
+  expect column.count == 3 and column.ask(Condition.missing()) == :no_match
+}
+
+data OldFooter is Json, Bytes { name: Text, delays: Summary<Int> }
+data Footer is Json, Bytes { name: Text, delays: Column<Int> }
+
+test "so is one inside a program's own record" {
+  before = OldFooter { name: "Mon", delays: summary_of([1, 3, 5, 90], 2) }
+  footer = Footer { name: "Mon", delays: Column.of(before.delays) }
+  expect json.try_decode<Footer>(json.encode(before)) == footer
+  expect bytes.try_decode<Footer>(bytes.encode(before)) == footer
+}
+
+test "a column with missing values isn't read as a summary, which would drop them" {
+  expect json.try_decode<Summary<Int>>(delays_json) is none
+  expect bytes.try_decode<Summary<Int>>(delays_bytes()) is none
+}
+
+test "what no column could have is refused" {
+  saved = each(
+    `[{"count":-1}]`,
+    `[{"count":1},{"count":1}]`,
+    `[{"count":1},{"low":1,"high":1,"count":1}]`,
+    `[{"low":1,"count":1}]`,
+    `[{"high":1,"count":1}]`,
+    `[{"low":3,"high":1,"count":2},{"count":1}]`,
+    `[{"low":1,"high":1,"count":1},{"count":9223372036854775807}]`,
+  )
+
+  expect json.try_decode<Column<Int>>(saved) is none
+}
+
+test "it's refused from a program's own format too" {
+  point = Range { low: 1, high: 1, count: 1 }
+  expect Column.of_ranges([point], each(-1, Int.min_value(), Int.max_value())) is none
+  expect Column.of_ranges([point, point], 0) is none
+}
+
+fn read(stored: [u8], is_json: Bool) -> Column<Int>? {
+  if is_json { json.try_decode(try stored.utf8()) } else { bytes.try_decode(stored) }
+}
+
+test "a column that's cut short is refused, and one with a wrong byte is refused or still adds up" {
+  is_json = each(false, true)
+  stored = if is_json { copy delays_json.bytes } else { delays_bytes() }
+  for at in 0..stored.size {
+    expect read(stored[..at], is_json) is none
+
+    var damaged = copy stored
+    for byte in 0..256 {
+      damaged[at] = u8(byte)
+      column = read(damaged, is_json) else continue
+      expect column.missing >= 0
+      expect column.present.ranges.sum(range => range.count) + column.missing == column.count
+    }
+  }
+}
