@@ -14,8 +14,10 @@ import ./src/columns
 import ./src/conditions
 import ./src/order
 import ./src/ranges
+import ./src/searches
 import ./src/summaries
 import ./src/summarizers
+import ./src/tallies
 
 // Takes in values, and keeps their Summary within a fixed number of ranges.
 pub type Summarizer<T: Ordered + Owned + Copy, Gap: Ordered + Owned + Copy> =
@@ -38,6 +40,11 @@ pub type Condition<T: Ordered + Owned + Copy> = conditions.Condition<T>
 pub type Answer = answers.Answer
 pub type MatchCount = answers.MatchCount
 
+// Conditions on several columns, of a program's own types of batch and row.
+pub type Field<Batch, Row, T: Ordered + Owned + Copy> = searches.Field<Batch, Row, T>
+pub type Search<Batch, Row> = searches.Search<Batch, Row>
+
 pub type Unordered = order.Unordered
 pub type TooManyValues = summaries.TooManyValues
 pub type NegativeCount = column_summarizers.NegativeCount
+pub type TotalsDiffer = tallies.TotalsDiffer

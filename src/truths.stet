@@ -26,10 +26,3 @@ pub fn Truth.and(self, other: Truth) -> Truth {
     :unknown => if other == :no { :no } else { :unknown }
   }
 }
-
-pub fn Truth.or(self, other: Truth) -> Truth {
-  claim (result == :yes) == (self == :yes or other == :yes)
-  claim (result == :no) == (self == :no and other == :no)
-
-  @not().and(other.not()).not()
-}
