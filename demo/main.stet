@@ -1,8 +1,11 @@
 // A tiny log store. Each batch mostly mentions recent orders, but a refund of an old order or a
 // test order stretches its minimum and maximum over nearly everything.
+//
+// requests.stet goes on to rows with several columns and missing values.
 
 import covering { Condition, Summarizer, Summary }
 import covering/gaps
+import ./requests
 
 const max_ranges = 3
 
@@ -62,4 +65,6 @@ fn main() {
     "Real orders from 3000",
     Condition.at_least(3000).and(Condition.equal_to(9999).not()),
   )
+
+  requests.run()
 }

@@ -13,6 +13,12 @@ test "the searches skip the batches that they don't need" {
     Orders 4000 to 5000: found 0, by reading 0 of 3 batches
     Orders from 1000: found 19, by reading 2 of 3 batches
     Real orders from 3000: found 5, by reading 1 of 3 batches
+    Mon: 3 of 3 delays are missing
+    Tue: 1 of 4 delays are missing
+    Wed: 0 of 4 delays are missing
+    In Europe and not quick: found 1, by reading 1 of 3 batches
+    In Europe or quick: found 9, by reading 3 of 3 batches
+    No delay: found 4, by reading 1 of 3 batches
 
     """
 }
