@@ -1,6 +1,6 @@
 // Times adding, merging and asking, on streams of several shapes.
 
-import covering { Capacity, Condition, Summarizer, Summary }
+import covering { Capacity, Column, ColumnSummarizer, Condition, Field, Summarizer, Summary }
 import random
 import covering/gaps
 
@@ -37,6 +37,33 @@ fn time_asking(summary: Summary<Int>, values: [Int]) {
   Console.print("  ask: {nanoseconds_each(start, conditions.size)} ns, with {skips} skips")
 }
 
+fn time_adding_to_column(values: [Int], capacity: Capacity) -> Column<Int> {
+  var summarizer = ColumnSummarizer.new(capacity, gaps.ints)
+  start = Clock.monotonic()
+  for value in values { summarizer.add(value) }
+  Console.print("  add to a column, scattered: {nanoseconds_each(start, values.size)} ns")
+  summarizer.column()
+}
+
+fn column_at(batch: [Column<Int>; 2], at: Size) -> Column<Int> { batch[at] }
+fn value_at(row: [Int; 2], at: Size) -> Int? { row[at] }
+
+fn time_searching(column: Column<Int>, values: [Int]) {
+  first = Field(column_at(_, 0), value_at(_, 0)).matching(Condition.below(500_000_000))
+  second = Field(column_at(_, 1), value_at(_, 1)).matching(Condition.above(100_000_000))
+  (search, batch) = (first.and(second), [column, column])
+
+  var start = Clock.monotonic()
+  skips = values.count(_ => search.ask(batch) == :no_match)
+  Console.print(
+    "  search two columns: {nanoseconds_each(start, values.size)} ns, with {skips} skips"
+  )
+
+  start = Clock.monotonic()
+  found = values.count(value => search.matches([value, value]))
+  Console.print("  test a row: {nanoseconds_each(start, values.size)} ns, with {found} matches")
+}
+
 fn main() {
   var rng = random.new(1)
   scattered = List.filled_by(stream_size, _ => rng.below(1_000_000_000))
@@ -49,5 +76,6 @@ fn main() {
     summary = time_adding("scattered", scattered, capacity)
     time_merging(summary, capacity / 2)
     time_asking(summary, scattered[..100_000])
+    time_searching(time_adding_to_column(scattered, capacity), scattered[..100_000])
   }
 }
