@@ -3,9 +3,9 @@
 
 import bytes { Anywhere, Bytes }
 import json { Json }
-import ./covering { Capacity, Condition, Range, Summarizer, Summary }
+import ./covering { Capacity, Column, Condition, Range, Summarizer, Summary }
 import ./gaps
-import ./src/proofs/panics { Call }
+import ./src/proofs/panics { Call, ColumnCall }
 
 // Two batches are summarized apart, and one is saved, read back and merged into the other. Returns
 // whether the answer about them agrees with a search of every value.
@@ -76,6 +76,14 @@ pub proof fn reads_back<T: Ordered + Owned + Copy + Json + Bytes<Anywhere>>(summ
   claim json.try_decode<List<Range<T>>>(json.encode(summary)) == summary.ranges
 }
 
+// So does a column.
+pub proof fn column_reads_back<T: Ordered + Owned + Copy + Json + Bytes<Anywhere>>(
+  column: Column<T>,
+) {
+  require column.is_valid()
+  claim bytes.try_decode<Column<T>>(bytes.encode(column)) == column
+}
+
 pub data Trial<T: Ordered + Owned + Copy> {
   first: List<T>,
   first_capacity: Capacity,
@@ -84,6 +92,8 @@ pub data Trial<T: Ordered + Owned + Copy> {
   saved: Summary<T>,
   condition: Condition<T>,
   calls: List<Call<T>>,
+  column: Column<T>,
+  column_calls: List<ColumnCall<T>>,
   low: T,
   high: T,
 }
@@ -96,10 +106,12 @@ fn try_each_law<T: Ordered + Owned + Copy + Json + Bytes<Anywhere>, Gap: Ordered
   _ = skips_open_gaps(trial)
   _ = tells_while_there_is_room(trial, measure)
   panics.try_each_call(trial.calls, trial.first_capacity, measure)
+  panics.try_each_column_call(trial.column_calls, trial.first_capacity, measure)
   _ = panics.make_condition(trial.low, trial.high, trial.first, [trial.condition])
 
-  // Nothing here needs this lemma, but citing it has it proved for each type.
+  // Nothing here needs these lemmas, but citing them has them proved for each type.
   proof if trial.saved.is_valid() { reads_back(trial.saved) }
+  proof if trial.column.is_valid() { column_reads_back(trial.column) }
 }
 
 pub fn with_ints(trial: Trial<Int>) { try_each_law(trial, gaps.ints) }

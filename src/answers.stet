@@ -14,3 +14,22 @@ internal fn MatchCount.answer(self, total: Int) -> Answer {
   if @at_least == total { return :all_match }
   if @at_least > 0 and @at_most < total { :some_match } else { :cannot_tell }
 }
+
+// Whether this answer is right about a batch of `total` rows, of which `matching` match.
+pub spec fn Answer.is_true_of(self, matching: Int, total: Int) -> Bool {
+  match self {
+    :no_match => matching == 0
+    :some_match => 0 < matching < total
+    :all_match => matching == total and total > 0
+    :cannot_tell => true
+  }
+}
+
+// It's only `:cannot_tell` if the fewest and the most matches would get different answers.
+pub spec fn Answer.follows_from(self, count: MatchCount, total: Int) -> Bool {
+  if self == :cannot_tell {
+    count.at_least < count.at_most and (count.at_least == 0 or count.at_most == total)
+  } else {
+    @is_true_of(count.at_least, total) and @is_true_of(count.at_most, total)
+  }
+}

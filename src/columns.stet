@@ -3,11 +3,13 @@
 // This isn't a field of Summary, because a program that has recorded its saved types stops building
 // if the code that reads a Summary changes. See test/upgrading.sh.
 
+part proofs/columns
+
 import bytes { Bytes }
 import json { Json }
 import ./answers { Answer, MatchCount }
 import ./conditions { Condition }
-import ./ranges { Range }
+import ./ranges { Range, Stream }
 import ./summaries { Summary }
 
 // `count` is the number of rows, whether their values are present or missing.
@@ -19,8 +21,24 @@ pub type Column<T: Ordered + Owned + Copy> {
 
 Column is Equal
 
+// This holds of every column.
+pub spec fn Column.is_valid(self) -> Bool {
+  @present.is_valid() and @count == @present.ranges.sum(range => range.count) + @missing
+}
+
+// Whether this is a true column of exactly these values, where none is a missing one.
+pub spec fn Column.describes(self, values: [T?]) -> Bool {
+  @present.describes(values.filter_map(value => value))
+    and @missing == values.count(value => value is none)
+    and @count == values.size
+}
+
 // A column with nothing missing.
-pub fn Column.of(take present: Summary<T>) -> Column<T> { Column.of_parts(present, 0) }
+pub fn Column.of(take present: Summary<T>) -> Column<T> {
+  claim identical(result.present, old present) and result.missing == 0
+
+  Column.of_parts(present, 0)
+}
 
 internal fn Column.of_parts(take present: Summary<T>, missing: Int) -> Column<T> {
   Column { count: present.count + missing, present, missing }
@@ -29,6 +47,13 @@ internal fn Column.of_parts(take present: Summary<T>, missing: Int) -> Column<T>
 // Rebuilds a column from its `present.ranges` and its `missing`. Returns none if no column could
 // have them.
 pub fn Column.of_ranges(take saved: List<Range<T>>, missing: Int) -> Column<T>? {
+  spec total = (old saved).sum(range => range.count) + missing
+  claim (result is not none)
+    == (ranges.are_apart(old saved) and missing >= 0 and total <= Int.max_value())
+  claim if result is some(column) {
+    column.is_valid() and identical(column.present.ranges, old saved) and column.missing == missing
+  }
+
   present = try Summary.of_ranges(saved)
   if not (0 <= missing <= Int.max_value() - present.count) { return none }
   Column.of_parts(present, missing)
@@ -52,6 +77,8 @@ pub Column<T: Ordered + Owned + Copy> is StandIn {
 }
 
 fn Column.entries(self) -> List<Entry<T>> {
+  claim @is_stored_as(result)
+
   var entries = @present.ranges.map(Range { low, high, count } => Entry<T> { low, high, count })
   if @missing > 0 {
     entries.push(Entry { low: none, high: none, count: @missing })
@@ -61,8 +88,22 @@ fn Column.entries(self) -> List<Entry<T>> {
 }
 
 fn Column.of_entries(entries: [Entry<T>]) -> Column<T>? {
+  claim if result is some(column) { column.is_valid() }
+  claim every column: Column<T> {
+    if column.is_valid() and column.is_stored_as(entries) {
+      result is some(read) and identical(read, column)
+    }
+  }
+
   var saved = List<Range<T>>(), missing = 0
   for at, entry in entries {
+    invariant every column: Column<T> {
+      if column.is_stored_as(entries) {
+        identical(saved, column.present.ranges[..min(at, column.present.ranges.size)])
+          and missing == if at == entries.size { column.missing } else { 0 }
+      }
+    }
+
     if at == entries.size - 1 and entry.low is none and entry.high is none {
       missing = entry.count
     } else {
@@ -73,13 +114,60 @@ fn Column.of_entries(entries: [Entry<T>]) -> Column<T>? {
   Column.of_ranges(saved, missing)
 }
 
+spec fn Column.is_stored_as(self, entries: [Entry<T>]) -> Bool {
+  size = @present.ranges.size
+  entries.size == size + Int(@missing > 0)
+    and (every at, range in @present.ranges {
+      identical(entries[at].low, some(range.low))
+        and identical(entries[at].high, some(range.high))
+        and entries[at].count == range.count
+    })
+    and if @missing > 0 {
+      entries[size].low is none and entries[size].high is none and entries[size].count == @missing
+    }
+}
+
 // Says whether none, some or all of the rows match a condition, or that the column doesn't show it.
 pub fn Column.ask(self, condition: Condition<T>) -> Answer {
+  // An answer is never wrong.
+  claim every seen: Stream<T?> {
+    if @describes(seen.values) {
+      result.is_true_of(
+        seen.values.count(value => condition.matches_optional(value)),
+        seen.values.size,
+      )
+    }
+  }
+
+  // It gives every answer that the bounds show.
+  claim if @is_valid() { result.follows_from(@count_matches(condition), @count) }
+
   @count_matches(condition).answer(@count)
 }
 
 // Returns the fewest and the most rows that can match a condition.
 pub fn Column.count_matches(self, condition: Condition<T>) -> MatchCount {
+  claim every seen: Stream<T?> {
+    if @describes(seen.values) {
+      result.at_least
+        <= seen.values.count(value => condition.matches_optional(value))
+        <= result.at_most
+    }
+  } by {
+    count_apart(seen.values, condition)
+    spec present = Stream { values: seen.values.filter_map(value => value) }
+    prove @present.describes(present.values)
+      == @present.describes(seen.values.filter_map(value => value))
+  }
+
+  // The bounds are as tight as the ranges allow.
+  spec certain = if condition.matches_optional(none) { @missing } else { 0 }
+  claim if @is_valid() {
+    result.at_most == certain + @present.ranges.sum(range => condition.most_in(range, true))
+      and result.at_least
+        == certain + @present.ranges.sum(range => range.count - condition.most_in(range, false))
+  }
+
   MatchCount { at_least, at_most } = @present.count_matches(condition)
   missing = if condition.matches_optional(none) { @missing } else { 0 }
   MatchCount { at_least: at_least + missing, at_most: at_most + missing }

@@ -29,6 +29,7 @@ pub type Condition<T: Ordered + Owned + Copy> {
   }
 
 pub fn Condition.anything() -> Condition<T> {
+  claim result.if_missing == :yes
   claim every value: T { result.matches(value) == (value == value) }
   claim every value: T { result.matches_just_above(value) == (value == value) }
 
@@ -36,6 +37,7 @@ pub fn Condition.anything() -> Condition<T> {
 }
 
 pub fn Condition.nothing() -> Condition<T> {
+  claim result.if_missing == :no
   claim every value: T {
     not result.matches(value) and not result.matches_just_above(value)
   }
@@ -44,13 +46,25 @@ pub fn Condition.nothing() -> Condition<T> {
 }
 
 pub fn Condition.missing() -> Condition<T> {
+  claim result.if_missing == :yes
+  claim every value: T {
+    not result.matches(value) and not result.matches_just_above(value)
+  }
+
   Condition { starts_true: false, cuts: [], if_missing: :yes }
 }
 
-pub fn Condition.present() -> Condition<T> { Condition<T>.missing().not() }
+pub fn Condition.present() -> Condition<T> {
+  claim result.if_missing == :no
+  claim every value: T { result.matches(value) == (value == value) }
+  claim every value: T { result.matches_just_above(value) == (value == value) }
+
+  Condition<T>.missing().not()
+}
 
 pub fn Condition.at_least(bound: T) -> Condition<T> fails Unordered {
   claim fails == (bound != bound)
+  claim if succeeds { result.if_missing == :unknown }
   claim if succeeds {
     every value: T {
       result.matches(value) == (value == value and value >= bound)
@@ -65,6 +79,7 @@ pub fn Condition.at_least(bound: T) -> Condition<T> fails Unordered {
 
 pub fn Condition.above(bound: T) -> Condition<T> fails Unordered {
   claim fails == (bound != bound)
+  claim if succeeds { result.if_missing == :unknown }
   claim if succeeds {
     every value: T {
       result.matches(value) == (value == value and value > bound)
@@ -79,6 +94,7 @@ pub fn Condition.above(bound: T) -> Condition<T> fails Unordered {
 
 pub fn Condition.below(bound: T) -> Condition<T> fails Unordered {
   claim fails == (bound != bound)
+  claim if succeeds { result.if_missing == :unknown }
   claim if succeeds {
     every value: T {
       result.matches(value) == (value == value and value < bound)
@@ -91,6 +107,7 @@ pub fn Condition.below(bound: T) -> Condition<T> fails Unordered {
 
 pub fn Condition.at_most(bound: T) -> Condition<T> fails Unordered {
   claim fails == (bound != bound)
+  claim if succeeds { result.if_missing == :unknown }
   claim if succeeds {
     every value: T {
       result.matches(value) == (value == value and value <= bound)
@@ -104,6 +121,7 @@ pub fn Condition.at_most(bound: T) -> Condition<T> fails Unordered {
 // Includes both ends. If `low` is above `high`, nothing matches.
 pub fn Condition.between(low: T, high: T) -> Condition<T> fails Unordered {
   claim fails == (low != low or high != high)
+  claim if succeeds { result.if_missing == :unknown }
   claim if succeeds {
     every value: T {
       result.matches(value) == (value == value and low <= value <= high)
@@ -116,6 +134,7 @@ pub fn Condition.between(low: T, high: T) -> Condition<T> fails Unordered {
 
 pub fn Condition.equal_to(wanted: T) -> Condition<T> fails Unordered {
   claim fails == (wanted != wanted)
+  claim if succeeds { result.if_missing == :unknown }
   claim if succeeds {
     every value: T {
       result.matches(value) == (value == wanted) and not result.matches_just_above(value)
@@ -128,6 +147,10 @@ pub fn Condition.equal_to(wanted: T) -> Condition<T> fails Unordered {
 pub fn Condition.one_of(wanted: [T]) -> Condition<T> fails Unordered {
   claim fails == wanted.any(value => value != value)
   claim if succeeds {
+    result.if_missing == if wanted.is_empty() { :no } else { :unknown }
+  }
+
+  claim if succeeds {
     every value: T {
       result.matches(value) == wanted.has(value) and not result.matches_just_above(value)
     }
@@ -137,6 +160,7 @@ pub fn Condition.one_of(wanted: [T]) -> Condition<T> fails Unordered {
 }
 
 pub fn Condition.not(self) -> Condition<T> {
+  claim result.if_missing == @if_missing.not()
   claim every value: T {
     result.matches(value) == (value == value and not @matches(value))
       and result.matches_just_above(value) == (value == value and not @matches_just_above(value))
@@ -152,6 +176,7 @@ pub fn Condition.not(self) -> Condition<T> {
 }
 
 pub fn Condition.and(self, other: Condition<T>) -> Condition<T> {
+  claim result.if_missing == @if_missing.and(other.if_missing)
   claim every value: T {
     result.matches(value) == (@matches(value) and other.matches(value))
       and result.matches_just_above(value)
@@ -208,6 +233,8 @@ pub fn Condition.and(self, other: Condition<T>) -> Condition<T> {
 }
 
 pub fn Condition.or(self, other: Condition<T>) -> Condition<T> {
+  claim (result.if_missing == :yes) == (@if_missing == :yes or other.if_missing == :yes)
+  claim (result.if_missing == :no) == (@if_missing == :no and other.if_missing == :no)
   claim every value: T {
     result.matches(value) == (@matches(value) or other.matches(value))
       and result.matches_just_above(value)
@@ -220,6 +247,8 @@ pub fn Condition.or(self, other: Condition<T>) -> Condition<T> {
 // Combines them by halves, so a long list takes n log n steps, where a chain of `or` would take
 // n^2.
 pub fn Condition.any_of(conditions: [Condition<T>]) -> Condition<T> {
+  claim (result.if_missing == :yes) == conditions.any(one => one.if_missing == :yes)
+  claim (result.if_missing == :no) == conditions.all(one => one.if_missing == :no)
   claim every value: T {
     result.matches(value) == conditions.any(one => one.matches(value))
       and result.matches_just_above(value) == conditions.any(one => one.matches_just_above(value))
@@ -234,6 +263,8 @@ pub fn Condition.any_of(conditions: [Condition<T>]) -> Condition<T> {
 }
 
 pub fn Condition.all_of(conditions: [Condition<T>]) -> Condition<T> {
+  claim (result.if_missing == :yes) == conditions.all(one => one.if_missing == :yes)
+  claim (result.if_missing == :no) == conditions.any(one => one.if_missing == :no)
   claim every value: T {
     result.matches(value) == (value == value and conditions.all(one => one.matches(value)))
       and result.matches_just_above(value)
@@ -252,7 +283,11 @@ pub fn Condition.matches(self, value: T) -> Bool {
 }
 
 // The same, for a value that may be missing. Only true is a match, and unknown isn't.
-pub fn Condition.matches_optional(self, value: T?) -> Bool { @truth_of(value) == :yes }
+pub fn Condition.matches_optional(self, value: T?) -> Bool {
+  claim result == if value is some(present) { @matches(present) } else { @if_missing == :yes }
+
+  @truth_of(value) == :yes
+}
 
 // A NaN is unknown, so that it doesn't match a search's `not` either.
 internal fn Condition.truth_of(self, value: T?) -> Truth {

@@ -113,6 +113,11 @@ test "each step keeps the column true" (steps: List<Step>, capacity: Few) {
   }
 }
 
+test "missing values make no difference to which gaps close" (values: List<Small?>, capacity: Few) {
+  present = optional_ints(values).filter_map(value => value)
+  expect column_of(optional_ints(values), capacity).present == summary_of(present, capacity)
+}
+
 test "a column's bounds are never wrong" (values: List<Small?>, capacity: Few, formula: Formula) {
   count = column_of(optional_ints(values), capacity).count_matches(formula.condition())
   matching = values.count(value => formula.truth(value.map(present => F64(present))) == yes)

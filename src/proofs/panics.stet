@@ -2,7 +2,7 @@
 // valid, which its type doesn't say (see covering.stet), so `never panics` is here and not on
 // the calls themselves. Only proved.stet imports this.
 
-import /covering { Capacity, Condition, Range, Summarizer, Summary }
+import /covering { Capacity, Column, ColumnSummarizer, Condition, Range, Summarizer, Summary }
 import /src/ranges { count_overflowed }
 
 pub type Call<T: Ordered + Owned + Copy> =
@@ -45,6 +45,47 @@ fn ask<T: Ordered + Owned + Copy>(summary: Summary<T>, condition: Condition<T>) 
   _ = summary.count_matches(condition)
 }
 
+pub type ColumnCall<T: Ordered + Owned + Copy> =
+  | add(T?)
+  | add_all(List<T?>)
+  | add_missing(Int)
+  | merge(List<Range<T>>, Int)
+  | ask(Condition<T>)
+
+// The same, for a column.
+pub fn try_each_column_call<T: Ordered + Owned + Copy, Gap: Ordered + Owned + Copy>(
+  calls: [ColumnCall<T>],
+  capacity: Capacity,
+  take measure: fn(T, T) -> Gap,
+) {
+  claim never panics except [count_overflowed]
+  claim count_overflowed never called
+  claim terminates
+
+  var summarizer = ColumnSummarizer.new(capacity, measure)
+  for call in calls {
+    invariant summarizer.is_valid()
+
+    match call {
+      :add(value) => summarizer.add(value) catch _ {}
+      :add_all(values) => summarizer.add_all(values) catch _ {}
+      :add_missing(count) => summarizer.add_missing(count) catch _ {}
+      :merge(saved, missing) => if Column.of_ranges(saved, missing) is some(other) {
+        summarizer.merge(other) catch _ {}
+      }
+      :ask(condition) => ask_column(summarizer.column(), condition)
+    }
+  }
+}
+
+fn ask_column<T: Ordered + Owned + Copy>(column: Column<T>, condition: Condition<T>) {
+  proved require column.is_valid()
+  claim never panics
+
+  _ = column.ask(condition)
+  _ = Column.of(column.present)
+}
+
 // Between them, these reach every way to make or use a condition. `any_of` halves its list at each
 // level, so it recurses at most 48 deep, but a claim can't say so.
 pub fn make_condition<T: Ordered + Owned + Copy>(
@@ -58,9 +99,10 @@ pub fn make_condition<T: Ordered + Owned + Copy>(
 
   made = [
     Condition.anything(),
+    Condition.present(),
     Condition.below(low),
     Condition.between(low, high),
     Condition.one_of(values),
   ]
-  Condition.all_of(made).or(Condition.any_of(others)).matches(low)
+  Condition.all_of(made).or(Condition.any_of(others)).matches_optional(low)
 }

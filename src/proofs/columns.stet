@@ -1,0 +1,15 @@
+part of columns
+
+// The present values and the missing ones can be counted apart.
+proof fn count_apart<T: Ordered + Owned + Copy>(values: [T?], condition: Condition<T>) {
+  spec missing = if condition.matches_optional(none) {
+    values.count(value => value is none)
+  } else {
+    0
+  }
+
+  claim values.count(value => condition.matches_optional(value))
+    == values.filter_map(value => value).count(value => condition.matches(value)) + missing
+
+  if values.size > 0 { count_apart(values[..values.size - 1], condition) }
+}
