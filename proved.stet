@@ -3,7 +3,7 @@
 
 import bytes { Anywhere, Bytes }
 import json { Json }
-import ./covering { Capacity, Column, Condition, Range, Summarizer, Summary }
+import ./covering { Capacity, Column, Condition, Field, Range, Search, Summarizer, Summary }
 import ./gaps
 import ./src/proofs/panics { Call, ColumnCall }
 
@@ -84,6 +84,17 @@ pub proof fn column_reads_back<T: Ordered + Owned + Copy + Json + Bytes<Anywhere
   claim bytes.try_decode<Column<T>>(bytes.encode(column)) == column
 }
 
+// A search only ever passes these to its fields' functions, which here can be any.
+pub data Batch { id: Int }
+pub data Row { id: Int }
+
+fn try_searching<T: Ordered + Owned + Copy>(trial: Trial<T>) {
+  search = trial.field.matching(trial.condition).or(trial.search)
+  _ = search.matches(trial.row)
+  _ = search.ask(trial.batch)
+  _ = search.count_matches(trial.batch)
+}
+
 pub data Trial<T: Ordered + Owned + Copy> {
   first: List<T>,
   first_capacity: Capacity,
@@ -92,6 +103,10 @@ pub data Trial<T: Ordered + Owned + Copy> {
   saved: Summary<T>,
   condition: Condition<T>,
   calls: List<Call<T>>,
+  field: Field<Batch, Row, T>,
+  search: Search<Batch, Row>,
+  batch: Batch,
+  row: Row,
   column: Column<T>,
   column_calls: List<ColumnCall<T>>,
   low: T,
@@ -105,6 +120,7 @@ fn try_each_law<T: Ordered + Owned + Copy + Json + Bytes<Anywhere>, Gap: Ordered
   _ = answers_truly(trial, measure)
   _ = skips_open_gaps(trial)
   _ = tells_while_there_is_room(trial, measure)
+  try_searching(trial)
   panics.try_each_call(trial.calls, trial.first_capacity, measure)
   panics.try_each_column_call(trial.column_calls, trial.first_capacity, measure)
   _ = panics.make_condition(trial.low, trial.high, trial.first, [trial.condition])

@@ -45,8 +45,10 @@ fn time_adding_to_column(values: [Int], capacity: Capacity) -> Column<Int> {
   summarizer.column()
 }
 
-fn column_at(batch: [Column<Int>; 2], at: Size) -> Column<Int> { batch[at] }
-fn value_at(row: [Int; 2], at: Size) -> Int? { row[at] }
+type Place = Int where 0 <= it <= 1
+
+fn column_at(batch: [Column<Int>; 2], at: Place) -> Column<Int> { batch[at] }
+fn value_at(row: [Int; 2], at: Place) -> Int? { row[at] }
 
 fn time_searching(column: Column<Int>, values: [Int]) {
   first = Field(column_at(_, 0), value_at(_, 0)).matching(Condition.below(500_000_000))

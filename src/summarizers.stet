@@ -142,6 +142,7 @@ pub fn Summarizer.add_all(edit self, values: [T]) fails Unordered | TooManyValue
   claim fails
     == (values.any(value => value != value) or old @summary.count + values.size > Int.max_value())
   claim if fails { identical(self, old self) }
+  claim if succeeds { @summary.count == old @summary.count + values.size }
   claim if (old self).is_valid() { ranges.count_overflowed never called }
   claim every seen: Stream<T> {
     if succeeds and (old @summary).describes(seen.values) {

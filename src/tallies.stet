@@ -4,8 +4,22 @@
 import ./answers { MatchCount }
 import ./columns { Column }
 import ./conditions { Condition }
+import ./ranges { Stream }
+import ./truths { Truth }
 
 pub data Tally { total: Int, yes: MatchCount, no: MatchCount }
+
+pub spec fn Tally.is_valid(self) -> Bool {
+  0 <= @yes.at_least <= @yes.at_most <= @total and 0 <= @no.at_least <= @no.at_most <= @total
+}
+
+// Whether the bounds are right about some rows.
+pub spec fn Tally.describes<Row>(self, rows: [Row], truth: fn(Row) -> Truth) -> Bool {
+  @is_valid()
+    and @total == rows.size
+    and @yes.at_least <= rows.count(row => truth(row) == :yes) <= @yes.at_most
+    and @no.at_least <= rows.count(row => truth(row) == :no) <= @no.at_most
+}
 
 // Two of a search's columns have different numbers of rows, so they can't be from one batch.
 pub data TotalsDiffer { larger: Int, smaller: Int }
@@ -17,6 +31,13 @@ TotalsDiffer is Shown {
 }
 
 pub fn Tally.of<T: Ordered + Owned + Copy>(column: Column<T>, condition: Condition<T>) -> Tally {
+  claim result.total == column.count
+  claim every seen: Stream<T?> {
+    if column.describes(seen.values) {
+      result.describes(seen.values, value => condition.truth_of(value))
+    }
+  }
+
   yes = column.count_matches(condition)
   known = if condition.truth_of(none) == :unknown { column.present.count } else { column.count }
   no = MatchCount { at_least: known - yes.at_most, at_most: known - yes.at_least }

@@ -4,6 +4,7 @@
 
 import /covering { Capacity, Column, ColumnSummarizer, Condition, Range, Summarizer, Summary }
 import /src/ranges { count_overflowed }
+import /src/tallies { Tally }
 
 pub type Call<T: Ordered + Owned + Copy> =
   | add(T)
@@ -84,6 +85,15 @@ fn ask_column<T: Ordered + Owned + Copy>(column: Column<T>, condition: Condition
 
   _ = column.ask(condition)
   _ = Column.of(column.present)
+  _ = Tally.of(column, condition)
+}
+
+// A search's bounds never overflow, even with the largest totals.
+pub fn combine(one: Tally, other: Tally) {
+  proved require one.is_valid() and other.is_valid()
+  claim never panics
+
+  _ = one.and(other.not()) catch _ {}
 }
 
 // Between them, these reach every way to make or use a condition. `any_of` halves its list at each
