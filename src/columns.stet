@@ -155,9 +155,6 @@ pub fn Column.count_matches(self, condition: Condition<T>) -> MatchCount {
     }
   } by {
     count_apart(seen.values, condition)
-    spec present = Stream { values: seen.values.filter_map(value => value) }
-    prove @present.describes(present.values)
-      == @present.describes(seen.values.filter_map(value => value))
   }
 
   // The bounds are as tight as the ranges allow.

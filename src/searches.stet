@@ -68,12 +68,6 @@ fn tally_in<Batch, Row, T: Ordered + Owned + Copy>(
     if field.describes(batch, seen.values) {
       result.describes(seen.values, row => condition.truth_of(field.value(row)))
     }
-  } by {
-    counts_through(field, condition, seen.values)
-    spec values = Stream { values: seen.values.map(row => field.value(row)) }
-    prove if field.describes(batch, seen.values) {
-      result.describes(values.values, value => condition.truth_of(value))
-    }
   }
 
   Tally.of(field.column(batch), condition)
@@ -129,8 +123,6 @@ pub fn Search.or(take self, take other: Search<Batch, Row>) -> Search<Batch, Row
 fn Search.then(take self, take step: Step<Batch, Row>, depth: Int) -> Search<Batch, Row> {
   claim every row: Row {
     result.truth(row) == (old step).applied_to((old self).truth(row), row)
-  } by {
-    same_steps(old self, result, (old self).steps.size, row)
   }
 
   var longer = self
@@ -150,9 +142,7 @@ fn Search.truth_of(self, row: Row) -> Truth {
   claim result == @truth(row)
 
   var truth = @first.truth(row)
-  for at, step in @steps {
-    invariant truth == @truth_after(at, row)
-
+  for step in @steps {
     match step {
       :opposite => truth = truth.not()
       :both(other) => truth = truth.and(other.truth_of(row))

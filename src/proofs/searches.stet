@@ -1,32 +1,5 @@
 part of searches
 
-// Later steps make no difference to the truth after earlier ones.
-proof fn same_steps<Batch, Row>(
-  one: Search<Batch, Row>,
-  other: Search<Batch, Row>,
-  done: Int,
-  row: Row,
-) {
-  require 0 <= done <= one.steps.size, done <= other.steps.size, identical(one.first, other.first)
-  require every at in 0..done { identical(one.steps[at], other.steps[at]) }
-  claim one.truth_after(done, row) == other.truth_after(done, row)
-
-  if done > 0 { same_steps(one, other, done - 1, row) }
-}
-
-// Rows can be counted by their values in a field.
-proof fn counts_through<Batch, Row, T: Ordered + Owned + Copy>(
-  field: Field<Batch, Row, T>,
-  condition: Condition<T>,
-  rows: [Row],
-) {
-  spec values = rows.map(row => field.value(row))
-  claim rows.count(row => condition.truth_of(field.value(row)) == :yes)
-    == values.count(value => condition.truth_of(value) == :yes)
-  claim rows.count(row => condition.truth_of(field.value(row)) == :no)
-    == values.count(value => condition.truth_of(value) == :no)
-}
-
 spec fn Search.count_after(self, done: Int, rows: [Row], truth: Truth) -> Int {
   rows.count(row => @truth_after(done, row) == truth)
 }
