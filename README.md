@@ -3,6 +3,7 @@ Summarizes a stream of ordered values as a few ranges, so that a search can safe
 
 A batch's minimum and maximum say little once one stray value stretches them. A summary keeps points
 and ranges with their counts instead, and closes the narrowest gap whenever it runs out of space.
+It also handles [missing values](#missing-values), and searches of [several columns](#several-columns).
 
 Add it to your project with `stet add DIR local/covering`, where DIR is this folder.
 
@@ -31,7 +32,8 @@ test "a batch with a stray value" {
 ```
 
 demo/main.stet is a tiny log store to start from. Build it with
-`stet build demo/main.stet -o tmp/demo`, and run `tmp/demo`.
+`stet build demo/main.stet -o tmp/demo`, and run `tmp/demo`. Its second half, demo/requests.stet,
+searches rows with missing values.
 
 ## Summarizing
 | Call | What it does |
@@ -59,8 +61,9 @@ fails changes nothing.
 
 ## Asking
 Make a `Condition` with `equal_to`, `one_of`, `between` (which includes both ends), `below`, `at_most`,
-`above`, `at_least`, `anything` or `nothing`. Combine them with `a.and(b)`, `a.or(b)`, `a.not()`,
-`Condition.all_of` and `Condition.any_of`. The last two are much faster for long lists.
+`above`, `at_least`, `missing`, `present`, `anything` or `nothing`. Combine them with `a.and(b)`,
+`a.or(b)`, `a.not()`, `Condition.all_of` and `Condition.any_of`. The last two are much faster for long
+lists.
 `condition.matches(value)` tests one value, for the batches that you do read.
 
 | `summary.ask(condition)` | Means |
@@ -71,6 +74,115 @@ Make a `Condition` with `equal_to`, `one_of`, `between` (which includes both end
 | `:cannot_tell` | The ranges don't show which of those is true. |
 
 `summary.count_matches(condition)` says more: `at_least` and `at_most` how many values match.
+
+## Missing values
+If some of a batch's values are blank, don't drop them, or "all" won't be true of its rows. Use a
+`ColumnSummarizer`, which makes a `Column`: a summary of the values that are present, and an exact
+count of those that aren't.
+
+```stet
+import local/covering { ColumnSummarizer, Condition }
+import local/covering/gaps
+
+test "a batch with blanks" {
+  var summarizer = ColumnSummarizer.new(2, gaps.ints)
+  summarizer.add_all([10, 12, none, 14, 900])
+  summarizer.add_missing(1)
+  delays = summarizer.column()
+  expect delays.missing == 2 and delays.count == 6
+
+  quick = Condition.below(1000)
+  expect delays.ask(quick) == :some_match
+  expect delays.ask(quick.not()) == :no_match  // A missing value matches neither.
+  expect delays.ask(quick.or(Condition.missing())) == :all_match
+}
+```
+
+| Call | What it does |
+|-|-|
+| `ColumnSummarizer.new(capacity, measure)` | Starts a column. Missing values use none of its ranges. |
+| `add(value)`, `add_all(values)` | Adds optional values, where none is a missing one. A NaN still fails. |
+| `add_missing(count)` | Adds any number at once, as for a column that an old batch never had. A negative number fails with `NegativeCount`. |
+| `merge(column)` | Adds what another column stands for. |
+| `column()` | A copy of the `Column` so far. It has a Summary called `present`, a count called `missing`, and a total `count`. The limit of 2^63 - 1 is on that total. |
+| `column.ask(condition)`, `column.count_matches(condition)` | As for a summary, but about all of the rows. |
+| `condition.matches_optional(value)` | Tests one value that may be missing. |
+| `Column.of(summary)` | Makes a column with nothing missing. |
+
+Conditions follow SQL, and only true is a match. So `:some_match` means that one row certainly matches,
+and another is certainly false or unknown.
+- On a missing value, `missing` and `anything` are true. `present`, `nothing` and `one_of([])` are
+  false. Every comparison is unknown, even a backward `between`.
+- "Not" unknown is unknown. False "and" unknown is false, true "or" unknown is true, and otherwise
+  unknown stays unknown.
+
+A Column can be written as JSON or bytes too. For a format of your own, save its `present.ranges` and
+its `missing`, and pass both to `Column.of_ranges`.
+
+A stored Summary reads as a Column with nothing missing, by itself or in a record of yours, so you can
+change a field's type and keep your data. If your program has a saved/ folder, `stet check` then asks
+you to confirm that with `stet accept`, and its `Summary=Column`, `Range=Entry` and `Column:same` are
+all true. A column with missing values is refused if it's read as a Summary.
+
+## Several columns
+A `Field` says where one column is in your batches, and where its value is in your rows.
+`field.matching(condition)` makes a `Search`, and searches combine with `a.and(b)`, `a.or(b)` and
+`a.not()`, to any depth and with the same logic. Their columns can differ in type and capacity.
+
+```stet
+import local/covering { Column, ColumnSummarizer, Condition, Field, MatchCount }
+import local/covering/gaps
+
+data Request { region: Text, delay: Int? }
+data Batch { regions: Column<Text>, delays: Column<Int> }
+
+fn regions_in(batch: Batch) -> Column<Text> { batch.regions }
+fn region_of(request: Request) -> Text? { request.region }
+
+fn delays_in(batch: Batch) -> Column<Int> { batch.delays }
+fn delay_of(request: Request) -> Int? { request.delay }
+
+test "slow requests in Europe" {
+  requests = [
+    Request { region: "eu", delay: 2500 },
+    Request { region: "us", delay: 1800 },
+    Request { region: "eu", delay: 4000 },
+    Request { region: "eu", delay: none },
+  ]
+
+  var regions = ColumnSummarizer.new(2, gaps.texts), delays = ColumnSummarizer.new(3, gaps.ints)
+  for request in requests {
+    regions.add(request.region)
+    delays.add(request.delay)
+  }
+
+  batch = Batch { regions: regions.column(), delays: delays.column() }
+
+  // Write the search once.
+  (region, delay) = (Field(regions_in, region_of), Field(delays_in, delay_of))
+  in_europe = region.matching(Condition<Text>.equal_to("eu"))
+  search = in_europe.and(delay.matching(Condition.below(1000)).not())
+
+  // Ask it about each batch, and test the rows of those that you read.
+  expect search.ask(batch) == :some_match
+  expect search.count_matches(batch) == MatchCount { at_least: 2, at_most: 3 }
+  expect requests.count(request => search.matches(request)) == 2
+}
+```
+
+Nothing records which values share a row, so an answer holds however the columns line up. If their
+totals differ, they can't be from one batch, so `ask` and `count_matches` fail with `TotalsDiffer`,
+which has two of the totals. A batch of no rows answers `:no_match`.
+
+**For the tightest bounds, use each field once,** and combine its conditions before you call `matching`.
+Write `delay.matching(a.and(b))`, and not `delay.matching(a).and(delay.matching(b))`. The second is never
+wrong, but it's judged as if it had two unrelated columns, so it can get `:cannot_tell` where the first
+wouldn't. If a field is in several branches, factor it out where you can: "(a and b) or (a and c)" is
+"a and (b or c)".
+
+A field's two functions have to be named ones, and have to be about the same column. To choose a column
+at run time, store an argument with them, as in `Field(column_named(_, name), value_named(_, name))`. If
+a batch holds a Summary, return `Column.of` it.
 
 ## Speed
 bench/main.stet gave about these times, on streams of two million Ints.
@@ -83,6 +195,11 @@ bench/main.stet gave about these times, on streams of two million Ints.
 | `add` at its worst, when it measures every gap | 150 ns | 600 ns | 8 µs |
 | `ask` about a value | 60 ns | 300 ns | 4 µs |
 | `merge` into half the space | 300 ns | 1.5 µs | 60 µs |
+| A column's `add`, scattered values | 15 ns | 20 ns | 60 ns |
+| `ask` of a search of two columns | 160 ns | 500 ns | 6 µs |
+
+That search tests a row in about 15 ns. Asking copies a column for each condition on it, which costs
+more if its values are texts.
 
 Keep the capacity to a few thousand at most, since an `add` that closes a gap may go through every
 range. With 1,024 ranges, batches of 10,000 scattered values took 1.4 µs a value. With 65,536, one
@@ -98,29 +215,53 @@ measure whose widths have the same type as the ready-made one's, or for pairs, a
 - Those bounds are as tight as the ranges allow, and `:cannot_tell` is only the answer when they leave
   it open. So a search for a value or a range that lies in an open gap always gets `:no_match`. This
   takes any two values to have others between them, even 3 and 4 (see NOTES.md).
-- Each condition, and each combination, matches just the values that its name says.
+- Each condition, and each combination, matches just the values that its name says, and has SQL's
+  truth on a missing value.
 - A summarizer never keeps more ranges than its capacity.
 - `add`, `add_all` and `merge` only close as many gaps as they must, and those are the narrowest by
   your measure, with ties settled as NOTES.md says. `add_all` chooses again after each value. A merge
   also joins the ranges that overlap.
-- Adding and merging only fail for the two reasons above, and then change nothing.
+- Adding and merging only fail for a NaN, too many values or a negative number of missing ones, and
+  then change nothing.
 - `Summary.of_ranges` accepts just the lists of ranges that rise without overlapping, whose counts fit
   their ends, and whose total fits in an Int.
 - A summary that's saved as bytes reads back as it was, and its JSON holds exactly its ranges.
-- With the ready-made measures, no series of adds, merges and questions can panic or hang, and nor can
-  making or combining conditions.
+- With the ready-made measures, no series of adds, merges and questions about one summary or column
+  can panic or hang, and nor can making or combining conditions.
+- After any adds and merges, a column's ranges are true of its present values and fit its capacity. Its
+  missing count is exact, and the counts add up to its total. Its answers and bounds are never wrong,
+  and are as tight as its ranges allow.
+- `Column.of_ranges` accepts just what a column could have. A column that's saved as bytes reads back
+  as it was.
+- A search matches a row just when SQL's logic makes it true.
+- If each field's column is a true summary of that field in the rows, then a search doesn't fail, and
+  its answer and bounds are right about the rows that it matches one by one. That holds at any depth,
+  however often a column appears, and however the columns line up.
+- A search fails just when its columns' totals differ. It only says `:cannot_tell` when its bounds
+  leave the answer open, and combining bounds can't overflow.
 
 Where the proofs stop:
 - They don't cover other types, such as your own records. Your build doesn't prove them again.
-- They don't cover a measure of yours that panics or hangs. After such a panic, drop the summarizer.
+- They don't cover a measure or a field's function of yours that panics or hangs. After a measure
+  panics, drop the summarizer.
+- For searches they use one sample type of batch and of row, with any functions in the fields, and at
+  most 2^48 rows.
 - They don't cover running out of memory, or out of stack in `one_of`, `any_of` and `all_of`, which
   recurse once for each halving of their list.
 - They rely on what Stet's library says of itself, such as that its sort is stable.
 
 These are only tested:
-- Reading JSON back into a Summary, which passes its ranges to `of_ranges`.
+- That a search's bounds are as tight as the summaries allow when each column appears once, and so that
+  `:cannot_tell` is then only said if they leave the answer open. That's compared with every lineup of
+  three columns of up to five rows.
+- That a whole search can't panic, even 100,000 levels deep, and which totals `TotalsDiffer` gives.
+- That a column closes the gaps that a summary of its present values would.
+- Reading JSON back into a Summary or a Column, which passes its ranges to `of_ranges`.
+- That a stored Summary reads as a Column, and that a program which saved summaries before there were
+  columns still builds.
 - That neither format changes, and that a copy that's cut short or has a wrong byte is refused or
-  still makes a working summary. There are fixed samples for Ints, floats, moments and texts.
+  still makes a working summary. There are fixed samples for Ints, floats, moments and texts, and for
+  a column of Ints.
 - That the ready-made measures give sensible widths, and that a measure is only called with a lower
   and a higher value.
 - Other types: generated searches of records, byte keys, i128s and dates, and a fixed example each of
@@ -128,5 +269,6 @@ These are only tested:
 
 Some indexes and sums, and the order of a condition's bounds, are still checked at run time, and
 `stet add` counts them as guards that could panic. For the five types at the top of this section,
-they're proved never to fail. Your build can't see that, so it rejects calls such as `add_all` and
-`ask` under `must not panic`. It accepts them under `must only panic explicitly`.
+those in summaries, columns and conditions are proved never to fail. Your build can't see that, so it
+rejects calls such as `add_all` and `ask` under `must not panic`. It accepts them under
+`must only panic explicitly`.
