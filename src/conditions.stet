@@ -291,6 +291,15 @@ pub fn Condition.matches_optional(self, value: T?) -> Bool {
 
 // A NaN is unknown, so that it doesn't match a search's `not` either.
 internal fn Condition.truth_of(self, value: T?) -> Truth {
+  claim (result == :yes)
+    == if value is some(present) { @matches(present) } else { @if_missing == :yes }
+  claim (result == :no)
+    == if value is some(present) {
+      present == present and not @matches(present)
+    } else {
+      @if_missing == :no
+    }
+
   present = value else return @if_missing
   if order.is_ordered(present) { Truth.of(@matches(present)) } else { :unknown }
 }

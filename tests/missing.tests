@@ -1,4 +1,6 @@
-import covering { Column, ColumnSummarizer, Condition, NegativeCount, TooManyValues, Unordered }
+import covering {
+  Column, ColumnSummarizer, Condition, NegativeCount, Summarizer, TooManyValues, Unordered,
+}
 import covering/gaps
 import ./formulas { Formula, yes }
 import ./helpers {
@@ -86,14 +88,17 @@ type Step = add(Small?) | add_all(List<Small?>) | add_missing(Small) | merge(Lis
 
 test "each step keeps the column true" (steps: List<Step>, capacity: Few) {
   var summarizer = ColumnSummarizer.new(capacity, difference), seen = List<Small?>()
+  var without_blanks = Summarizer.new(capacity, difference)
   for step in steps {
     match step {
       :add(value) => {
         summarizer.add(value.map(present => Int(present)))
+        if value is some(present) { without_blanks.add(present) }
         seen.push(value)
       }
       :add_all(values) => {
         summarizer.add_all(optional_ints(values))
+        without_blanks.add_all(optional_ints(values).filter_map(value => value))
         seen.extend(values)
       }
       :add_missing(count) => {
@@ -101,14 +106,16 @@ test "each step keeps the column true" (steps: List<Step>, capacity: Few) {
         seen.grow_by(count, none)
       }
       :merge(values, their_capacity) => {
-        summarizer.merge(column_of(optional_ints(values), their_capacity))
+        other = column_of(optional_ints(values), their_capacity)
+        summarizer.merge(other)
+        without_blanks.merge(other.present)
         seen.extend(values)
       }
     }
 
     column = summarizer.column()
     expect is_true_of(column.present, optional_ints(seen).filter_map(value => value))
-    expect column.present.ranges.size <= capacity
+    expect column.present.ranges.size <= capacity and column.present == without_blanks.summary
     expect column.missing == seen.count(value => value is none) and column.count == seen.size
   }
 }
