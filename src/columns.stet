@@ -69,7 +69,7 @@ Entry<T: Ordered + Owned + Copy + Bytes<For>> is Bytes
 // missing. So a stored Summary reads as a Column, and a Summary's reader refuses a column whose
 // missing values it would lose.
 pub Column<T: Ordered + Owned + Copy> is StandIn {
-  rejection = "must be rising ranges that don't overlap, with counts that fit their ends, and then any count of missing values"
+  rejection = "must be a summary's ranges, and then the count of any missing values"
 
   fn stand_in(self) -> List<Entry<T>> { @entries() }
 
