@@ -1,6 +1,8 @@
 // Bounds on how many of a batch's rows make part of a search true, and how many make it false. The
 // rest are unknown, so neither bound follows from the other.
 
+part proofs/tallies
+
 import ./answers { MatchCount }
 import ./columns { Column }
 import ./conditions { Condition }
@@ -36,6 +38,9 @@ pub fn Tally.of<T: Ordered + Owned + Copy>(column: Column<T>, condition: Conditi
     if column.describes(seen.values) {
       result.describes(seen.values, value => condition.truth_of(value))
     }
+  } by {
+    // The prover can do without this, but only by a long search.
+    if column.describes(seen.values) { count_truths(seen.values, condition) }
   }
 
   yes = column.count_matches(condition)
