@@ -19,6 +19,8 @@ None.
 8. A summary or a column that I stored can be read by every later version. A stored summary serves as
    a column with nothing missing.
 9. A call that fails changes nothing.
+10. Dividing a summary or a column changes neither its total nor its missing count. The rules above
+    then hold of my divided values, so a search never skips a row whose divided value matches.
 
 ## Other rules
 - "Some" rules out "all": one row certainly matches, and another is certainly false or unknown.
@@ -26,8 +28,12 @@ None.
 - "A few" ranges means up to a few thousand, and no capacity is refused for being large.
 - Any two values, even whole numbers, are taken to have others between them. So "above 3 and below 4"
   may get `:cannot_tell`, though no Int is both.
-- Checksums and type tags are the storing program's job.
+- Checksums, type tags and units are the storing program's job.
 - A merge joins ranges that overlap even if there's room, since nothing says how their counts split.
+- Dividing joins ranges that come to share an end, for the same reason: by 1000, 1200 to 4800 and 4900
+  to 7000 become 1 to 7. Ranges that only become neighbors, such as 1 to 4 and 5 to 7, stay apart.
+- Only Ints can be divided, and they round down, also below zero. A divisor under 1 is refused, even
+  if there's nothing to divide.
 - A closed gap never reopens, so the ranges depend on the order of the adds and merges.
 - Of equally narrow gaps, one beside the value that's being added closes first, and then the lowest.
   In a merge it's the lowest, whichever summary it came from.
