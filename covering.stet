@@ -44,7 +44,15 @@ pub type MatchCount = answers.MatchCount
 pub type Field<Batch, Row, T: Ordered + Owned + Copy> = searches.Field<Batch, Row, T>
 pub type Search<Batch, Row> = searches.Search<Batch, Row>
 
+// Converts to a coarser unit, in which each value is `value.floor_div(divisor)`. This isn't a
+// method, because a method can't be for Ints alone.
+pub fn divide_summary(summary: Summary<Int>, divisor: Int) -> Summary<Int>
+    fails NonPositiveDivisor {
+  summaries.divide(summary, divisor)
+}
+
 pub type Unordered = order.Unordered
 pub type TooManyValues = summaries.TooManyValues
+pub type NonPositiveDivisor = summaries.NonPositiveDivisor
 pub type NegativeCount = column_summarizers.NegativeCount
 pub type TotalsDiffer = tallies.TotalsDiffer

@@ -30,6 +30,13 @@ internal fn Range.absorb(edit self, take later: Range<T>) {
   if later.high > @high { @high = later.high }
 }
 
+// Rounding down keeps values in order, so the divided ends are those of the divided values.
+pub fn divide(range: Range<Int>, divisor: Int) -> Range<Int> {
+  require divisor >= 1
+
+  Range { ..range, low: range.low.floor_div(divisor), high: range.high.floor_div(divisor) }
+}
+
 // A range's count is part of a total that fits. This has a name so that claims can rule it out.
 pub fn count_overflowed() -> never { panic("a range's count is more than its summary's") }
 

@@ -24,6 +24,13 @@ TooManyValues is Shown {
   fn text(self) -> LogLine { "a summary can't count more than 2^63 - 1 values" }
 }
 
+// A summary can only be divided by 1 or more.
+pub data NonPositiveDivisor {}
+
+NonPositiveDivisor is Shown {
+  fn text(self) -> LogLine { "a divisor has to be at least 1" }
+}
+
 pub spec fn Summary.is_valid(self) -> Bool {
   ranges.are_apart(@ranges) and @count == @ranges.sum(range => range.count)
 }
@@ -233,4 +240,13 @@ internal fn Summary.unite(edit self, other: Summary<T>) fails TooManyValues {
     ranges.union_of_reordered(@ranges, parts, old @ranges + other.ranges)
     ranges.uniting_describes(@ranges, old @ranges, other.ranges)
   }
+}
+
+// Returns a summary of each `value.floor_div(divisor)`. Ranges that come to share an end become
+// one, since nothing says how their counts would split.
+pub fn divide(summary: Summary<Int>, divisor: Int) -> Summary<Int> fails NonPositiveDivisor {
+  if divisor < 1 { fail NonPositiveDivisor {} }
+
+  parts = summary.ranges.map(range => ranges.divide(range, divisor))
+  Summary { ranges: ranges.join(parts, List.filled(parts.size, false)), count: summary.count }
 }
