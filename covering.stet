@@ -51,6 +51,11 @@ pub fn divide_summary(summary: Summary<Int>, divisor: Int) -> Summary<Int>
   summaries.divide(summary, divisor)
 }
 
+// The same, for a column. Missing values stay missing.
+pub fn divide_column(column: Column<Int>, divisor: Int) -> Column<Int> fails NonPositiveDivisor {
+  columns.divide(column, divisor)
+}
+
 pub type Unordered = order.Unordered
 pub type TooManyValues = summaries.TooManyValues
 pub type NonPositiveDivisor = summaries.NonPositiveDivisor

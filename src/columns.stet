@@ -10,7 +10,7 @@ import json { Json }
 import ./answers { Answer, MatchCount }
 import ./conditions { Condition }
 import ./ranges { Range, Stream }
-import ./summaries { Summary }
+import ./summaries { NonPositiveDivisor, Summary }
 
 // `count` is the number of rows, whether their values are present or missing.
 pub type Column<T: Ordered + Owned + Copy> {
@@ -168,4 +168,9 @@ pub fn Column.count_matches(self, condition: Condition<T>) -> MatchCount {
   MatchCount { at_least, at_most } = @present.count_matches(condition)
   missing = if condition.matches_optional(none) { @missing } else { 0 }
   MatchCount { at_least: at_least + missing, at_most: at_most + missing }
+}
+
+// Divides the values that are present, as `summaries.divide` does.
+pub fn divide(column: Column<Int>, divisor: Int) -> Column<Int> fails NonPositiveDivisor {
+  Column.of_parts(summaries.divide(column.present, divisor), column.missing)
 }

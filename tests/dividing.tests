@@ -1,7 +1,7 @@
 import covering { Condition, NonPositiveDivisor, Range, Summarizer, Summary, divide_summary }
 import json
 import covering/gaps
-import ./helpers { Few, Small, difference, is_true_of, sketch, summary_of, verdict }
+import ./helpers { Few, Small, difference, is_true_of, rounded_down, sketch, summary_of, verdict }
 
 fn millis() -> Summary<Int> {
   summary_with([(1200, 4800, 5), (9000, 9000, 1), (61_000, 75_999, 3)])
@@ -81,9 +81,6 @@ test "joined counts can add up to the largest total" {
   fullest = summary_with([(1, 1, most - 1), (2, 2, 1)])
   expect sketch(divide_summary(fullest, 10)) == "0 x{most}"
 }
-
-// Rounds down without the `floor_div` that the package uses.
-fn rounded_down(value: Int, divisor: Int) -> Int { value / divisor - Int(value % divisor < 0) }
 
 // Checks a division against the values themselves. A gap stays open unless its two ends become
 // equal.

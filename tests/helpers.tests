@@ -16,6 +16,9 @@ pub fn nonsense(low: Int, high: Int) -> F64 { F64(low * 7 % 5 - high % 3).sqrt()
 // Unlike a plain NaN, (0, NaN) is less than (1, 0).
 pub fn partly_nonsense(low: Int, high: Int) -> (Int, F64) { (high - low, nonsense(low, high)) }
 
+// Divides without the `floor_div` that the package uses.
+pub fn rounded_down(value: Int, divisor: Int) -> Int { value / divisor - Int(value % divisor < 0) }
+
 pub fn ints(values: [Small]) -> List<Int> { values.map(value => Int(value)) }
 
 pub fn summary_of(values: [Int], capacity: Capacity) -> Summary<Int> {
