@@ -3,7 +3,9 @@
 
 import bytes { Anywhere, Bytes }
 import json { Json }
-import ./covering { Capacity, Column, Condition, Field, Range, Search, Summarizer, Summary }
+import ./covering {
+  Capacity, Column, ColumnSummarizer, Condition, Field, Range, Search, Summarizer, Summary,
+}
 import ./gaps
 import ./src/proofs/panics { Call, ColumnCall }
 
@@ -66,6 +68,31 @@ fn tells_while_there_is_room<T: Ordered + Owned + Copy, Gap: Ordered + Owned + C
   }
 
   summarizer.summary.ask(trial.condition) != :cannot_tell
+}
+
+// A converted batch loses no rows, and is never skipped if one of its divided values matches.
+pub fn converts_safely(
+  values: [Int?],
+  capacity: Capacity,
+  divisor: Int,
+  condition: Condition<Int>,
+) -> Bool {
+  claim succeeds == (divisor >= 1)
+  claim if succeeds { result }
+
+  var summarizer = ColumnSummarizer.new(capacity, gaps.ints)
+  summarizer.add_all(values)
+  original = summarizer.column()
+  prove original.describes(values)
+  column = covering.divide_column(original, divisor)
+
+  divided = values.map(value => value?.floor_div(divisor))
+  prove column.describes(divided)
+  is_needed = divided.any(value => condition.matches_optional(value))
+  column.count == values.size
+    and column.missing == values.count(value => value is none)
+    and column.present == covering.divide_summary(original.present, divisor)
+    and not (is_needed and column.ask(condition) == :no_match)
 }
 
 // A stored summary reads back as it was. The prover can't follow JSON's reader from the ranges to a

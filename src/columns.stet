@@ -172,5 +172,20 @@ pub fn Column.count_matches(self, condition: Condition<T>) -> MatchCount {
 
 // Divides the values that are present, as `summaries.divide` does.
 pub fn divide(column: Column<Int>, divisor: Int) -> Column<Int> fails NonPositiveDivisor {
+  claim fails == (divisor < 1)
+  claim if succeeds {
+    result.count == column.count and result.missing == column.missing
+  }
+
+  claim if succeeds { result.present == summaries.divide(column.present, divisor) }
+  claim if succeeds and column.is_valid() { result.is_valid() }
+  claim every seen: Stream<Int?> {
+    if succeeds and column.describes(seen.values) {
+      result.describes(seen.values.map(value => value?.floor_div(divisor)))
+    }
+  } by {
+    divide_apart(seen.values, divisor)
+  }
+
   Column.of_parts(summaries.divide(column.present, divisor), column.missing)
 }

@@ -1,4 +1,4 @@
-part proofs/ranges
+part proofs/ranges, proofs/dividing
 
 import bytes { Bytes }
 import json { Json }

@@ -245,8 +245,33 @@ internal fn Summary.unite(edit self, other: Summary<T>) fails TooManyValues {
 // Returns a summary of each `value.floor_div(divisor)`. Ranges that come to share an end become
 // one, since nothing says how their counts would split.
 pub fn divide(summary: Summary<Int>, divisor: Int) -> Summary<Int> fails NonPositiveDivisor {
+  claim fails == (divisor < 1)
+  claim if summary.is_valid() { ranges.count_overflowed never called }
+  claim if succeeds {
+    result.count == summary.count and result.ranges.size <= summary.ranges.size
+  }
+
+  claim if succeeds and summary.is_valid() { result.is_valid() }
+  claim if divisor == 1 and summary.is_valid() { succeeds and result == summary }
+  claim every seen: Stream<Int> {
+    if succeeds and summary.describes(seen.values) {
+      result.describes(seen.values.map(value => value.floor_div(divisor)))
+    }
+  }
+
+  // Only the ranges that overlap are joined.
+  claim if succeeds and summary.is_valid() {
+    ranges.is_union(result.ranges, summary.ranges.map(range => ranges.divide(range, divisor)))
+  }
+
   if divisor < 1 { fail NonPositiveDivisor {} }
 
   parts = summary.ranges.map(range => ranges.divide(range, divisor))
-  Summary { ranges: ranges.join(parts, List.filled(parts.size, false)), count: summary.count }
+  proof if summary.is_valid() { ranges.dividing_keeps_order(summary.ranges, divisor, parts) }
+  joined = ranges.join(parts, List.filled(parts.size, false))
+  proof if summary.is_valid() {
+    ranges.dividing_describes(joined, summary.ranges, divisor, parts)
+  }
+
+  Summary { ranges: joined, count: summary.count }
 }

@@ -13,3 +13,15 @@ proof fn count_apart<T: Ordered + Owned + Copy>(values: [T?], condition: Conditi
 
   if values.size > 0 { count_apart(values[..values.size - 1], condition) }
 }
+
+// They can be divided apart too.
+proof fn divide_apart(values: [Int?], divisor: Int) {
+  require divisor >= 1
+
+  spec divided = values.map(value => value?.floor_div(divisor))
+  claim divided.filter_map(value => value)
+    == values.filter_map(value => value).map(value => value.floor_div(divisor))
+  claim divided.count(value => value is none) == values.count(value => value is none)
+
+  if values.size > 0 { divide_apart(values[..values.size - 1], divisor) }
+}

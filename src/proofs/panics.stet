@@ -88,6 +88,17 @@ fn ask_column<T: Ordered + Owned + Copy>(column: Column<T>, condition: Condition
   _ = Tally.of(column, condition)
 }
 
+// Dividing never overflows, even with the extreme values and the largest totals.
+pub fn divide(column: Column<Int>, divisor: Int) {
+  proved require column.is_valid()
+  claim never panics except [count_overflowed]
+  claim count_overflowed never called
+  claim terminates
+
+  _ = covering.divide_summary(column.present, divisor) catch _ {}
+  _ = covering.divide_column(column, divisor) catch _ {}
+}
+
 // A search's bounds never overflow, even with the largest totals.
 pub fn combine(one: Tally, other: Tally) {
   proved require one.is_valid() and other.is_valid()
