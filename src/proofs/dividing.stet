@@ -20,16 +20,6 @@ pub proof fn dividing_keeps_order(ranges: [Range<Int>], divisor: Int, parts: [Ra
   require are_apart(ranges), are_divided(parts, ranges, divisor)
   claim are_sorted(parts)
   claim parts.sum(part => part.count) == ranges.sum(range => range.count)
-
-  prove every at, range in ranges { parts[at].is_possible() } by {
-    rounding_keeps_order(range.low, range.high, divisor)
-  }
-
-  prove every j in 0..ranges.size {
-    every i in 0..j { parts[i].low <= parts[j].low }
-  } by {
-    rounding_keeps_order(ranges[i].low, ranges[j].low, divisor)
-  }
 }
 
 // A range that's made of whole parts covers as many divided values as they stand for.
@@ -79,7 +69,6 @@ pub proof fn dividing_describes(
       describe(grouped, seen.values.map(value => value.floor_div(divisor)))
     }
   } by {
-    dividing_keeps_order(ranges, divisor, parts)
     prove every whole in grouped {
       whole.count == seen.values.count(value => whole.low <= value.floor_div(divisor) <= whole.high)
     } by {
