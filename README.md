@@ -3,7 +3,8 @@ Summarizes a stream of ordered values as a few ranges, so that a search can safe
 
 A batch's minimum and maximum say little once one stray value stretches them. A summary keeps points
 and ranges with their counts instead, and closes the narrowest gap whenever it runs out of space.
-It also handles [missing values](#missing-values), and searches of [several columns](#several-columns).
+It also handles [missing values](#missing-values), searches of [several columns](#several-columns), and
+moving a column to [a coarser unit](#a-coarser-unit).
 
 Add it to your project with `stet add DIR local/covering`, where DIR is this folder.
 
@@ -184,6 +185,46 @@ A field's two functions have to be named ones, and have to be about the same col
 at run time, store an argument with them, as in `Field(column_named(_, name), value_named(_, name))`. If
 a batch holds a Summary, return `Column.of` it.
 
+## A coarser unit
+If a column of Ints moves to a coarser unit, such as milliseconds to seconds, you can convert its old
+summaries without reading their batches. `divide_summary(summary, divisor)` and
+`divide_column(column, divisor)` return a new one that stands for the divided values. It can be asked,
+searched, merged and stored like any other, and the original is unchanged.
+
+**Your program has to round its own values the same way: down, also below zero.** So write
+`value.floor_div(divisor)`, and not `value / divisor`, which rounds toward zero. With a divisor of 1000,
+1999 becomes 1, and -1 becomes -1. If you read that -1 as 0, a search for 0 could skip its batch.
+
+```stet
+import local/covering { ColumnSummarizer, Condition, NonPositiveDivisor, divide_column }
+import local/covering/gaps
+
+test "milliseconds to seconds" {
+  stored: List<Int?> = [-1, 1200, 4800, none, 61_000]
+  var summarizer = ColumnSummarizer.new(3, gaps.ints)
+  summarizer.add_all(stored)
+  millis = summarizer.column()
+
+  seconds = divide_column(millis, 1000)  // Its ranges are -1 to 1, 4, and 61.
+  expect seconds.missing == 1 and seconds.count == 5
+  expect seconds.ask(Condition.between(10, 60)) == :no_match
+
+  // In a batch that you do read, round each value down.
+  early = Condition.below(0)
+  expect seconds.ask(early) == :some_match
+  expect stored.count(value => early.matches_optional(value?.floor_div(1000))) == 1
+
+  expect divide_column(millis, 0) fails NonPositiveDivisor {}
+}
+```
+
+- The total stays the same, and missing values stay missing.
+- Ranges that come to share an end are joined, so there may be fewer. Divided by 1000, 1200 to 4800 and
+  4900 to 7000 become 1 to 7.
+- A divisor of 0 or less fails with `NonPositiveDivisor`, even if the summary is empty.
+- A summary doesn't record its unit. Keep track of which ones you've converted, so that you don't
+  divide one twice, or merge two that are in different units.
+
 ## Speed
 bench/main.stet gave about these times, on streams of two million Ints.
 
@@ -239,6 +280,14 @@ measure whose widths have the same type as the ready-made one's, or for pairs, a
   however often a column appears, and however the columns line up.
 - A search fails just when its columns' totals differ. It only says `:cannot_tell` when its bounds
   leave the answer open, and combining bounds can't overflow.
+
+These are proved of dividing, which is only for Ints.
+- It changes neither the total nor the missing count. If a summary or a column is true of some values,
+  the result is true of those values divided and rounded down. So all that's said above of answers and
+  searches holds of it, and a batch is never skipped if one of its divided values matches.
+- It only joins the ranges that overlap once they're divided, and never makes more ranges. A divisor
+  of 1 gives an equal summary.
+- It fails just when the divisor is 0 or less, and can't panic or hang.
 
 Where the proofs stop:
 - They don't cover other types, such as your own records. Your build doesn't prove them again.
