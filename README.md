@@ -247,62 +247,66 @@ range. With 1,024 ranges, batches of 10,000 scattered values took 1.4 µs a valu
 batch of a million took over a minute.
 
 ## What's proved
-These are proved for Ints, floats, moments, texts and pairs of an Int and a float. They hold with any
-measure whose widths have the same type as the ready-made one's, or for pairs, are an `(i128, F64)`.
-- After any adds and merges, every value lies within a range. Ranges never overlap, their ends are
-  values that were added, and each count and the total are exact.
+The proofs cover five types of value: Ints, floats, moments, texts, and pairs of an Int and a float.
+They also hold with a measure of your own, if it returns the same type as the one in `gaps`. For pairs,
+that type is `(i128, F64)`.
+
+Proved of one summary or column:
+- After any adds and merges, every value that's present lies within a range. Ranges never overlap,
+  their ends are values that were added, and there are never more than the capacity.
+- Each range's count, the missing count and the total are exact.
 - An answer of none, some or all is never wrong, and the real number of matches is within the bounds
   of `count_matches`.
-- Those bounds are as tight as the ranges allow, and `:cannot_tell` is only the answer when they leave
-  it open. So a search for a value or a range that lies in an open gap always gets `:no_match`. This
-  takes any two values to have others between them, even 3 and 4 (see NOTES.md).
-- Each condition, and each combination, matches just the values that its name says, and has SQL's
-  truth on a missing value.
-- A summarizer never keeps more ranges than its capacity.
-- `add`, `add_all` and `merge` only close as many gaps as they must, and those are the narrowest by
-  your measure, with ties settled as NOTES.md says. `add_all` chooses again after each value. A merge
-  also joins the ranges that overlap.
+- Those bounds are as tight as the ranges allow, and the answer is only `:cannot_tell` when they leave
+  it open. So asking about a value or a range that lies in an open gap always gets `:no_match`. This
+  treats any two values as having others between them, even 3 and 4.
+- A `Summarizer` only closes as many gaps as it must, and those are the narrowest by your measure, with
+  ties settled as NOTES.md says. `add_all` chooses again after each value, and a merge also joins the
+  ranges that overlap. That a `ColumnSummarizer` closes the same gaps is only tested.
 - Adding and merging only fail for a NaN, too many values or a negative number of missing ones, and
   then change nothing.
-- `Summary.of_ranges` accepts just the lists of ranges that rise without overlapping, whose counts fit
-  their ends, and whose total fits in an Int.
-- A summary that's saved as bytes reads back as it was, and its JSON holds exactly its ranges.
-- With the ready-made measures, no series of adds, merges and questions about one summary or column
-  can panic or hang, and nor can making or combining conditions.
-- After any adds and merges, a column's ranges are true of its present values and fit its capacity. Its
-  missing count is exact, and the counts add up to its total. Its answers and bounds are never wrong,
-  and are as tight as its ranges allow.
-- `Column.of_ranges` accepts just what a column could have. A column that's saved as bytes reads back
-  as it was.
-- A search matches a row just when SQL's logic makes it true.
-- If each field's column is a true summary of that field in the rows, then a search doesn't fail, and
-  its answer and bounds are right about the rows that it matches one by one. That holds at any depth,
-  however often a column appears, and however the columns line up.
-- A search fails just when its columns' totals differ. It only says `:cannot_tell` when its bounds
-  leave the answer open, and combining bounds can't overflow.
+- With the measures in `gaps`, no series of adds, merges and questions can panic or hang.
+- `of_ranges` accepts just the ranges that rise without overlapping, whose counts fit their ends, and
+  whose total fits in an Int. A column's total includes its missing count, which can't be negative.
+- What's saved as bytes reads back as it was. A summary's JSON holds exactly its ranges, but reading
+  JSON back is only tested.
 
-These are proved of dividing, which is only for Ints.
-- It changes neither the total nor the missing count. If a summary or a column is true of some values,
-  the result is true of those values divided and rounded down. So all that's said above of answers and
-  searches holds of it, and a batch is never skipped if one of its divided values matches.
+Proved of a `Condition`:
+- Each one, and each combination, matches just the values that its name says, and follows SQL on a
+  missing value. A NaN matches none of them, not even `anything`.
+- Making or combining them can't panic or hang.
+
+Proved of a `Search`:
+- It matches a row just when SQL's logic makes it true.
+- If each field's column is a true summary of that field in the rows, its answer and bounds are never
+  wrong, so it never skips a batch that has a match. That holds at any depth, however often a column
+  appears, and however the columns line up.
+- It only says `:cannot_tell` when its bounds leave the answer open. That those bounds are tight, and so
+  that it skips the batches that it could, is only tested.
+- It fails just when its columns' totals differ, and combining bounds can't overflow.
+
+Proved of dividing, which is only for Ints:
+- It changes neither the total nor the missing count.
+- If a summary or a column is true of some values, the result is true of those values divided and
+  rounded down. So a batch is never skipped if one of its divided values matches.
 - It only joins the ranges that overlap once they're divided, and never makes more ranges. A divisor
   of 1 gives an equal summary.
 - It fails just when the divisor is 0 or less, and can't panic or hang.
 
 Where the proofs stop:
-- They don't cover other types, such as your own records. Your build doesn't prove them again.
+- They don't cover other types, such as your own records, and your build doesn't prove them again for
+  yours.
 - They don't cover a measure or a field's function of yours that panics or hangs. After a measure
   panics, drop the summarizer.
-- For searches they use one sample type of batch and of row, with any functions in the fields, and at
-  most 2^48 rows.
+- A search is proved for one sample type of batch and of row, with any functions in its fields, and
+  for batches of up to 2^48 rows.
 - They don't cover running out of memory, or out of stack in `one_of`, `any_of` and `all_of`, which
   recurse once for each halving of their list.
 - They rely on what Stet's library says of itself, such as that its sort is stable.
 
 These are only tested:
-- That a search's bounds are as tight as the summaries allow when each column appears once, and so that
-  `:cannot_tell` is then only said if they leave the answer open. That's compared with every lineup of
-  three columns of up to five rows.
+- That a search's bounds are as tight as the summaries allow when each column appears once. The test
+  generates three columns of up to five rows, and tries every way that they could line up.
 - That a whole search can't panic, even 100,000 levels deep, and which totals `TotalsDiffer` gives.
 - That a column closes the gaps that a summary of its present values would.
 - Reading JSON back into a Summary or a Column, which passes its ranges to `of_ranges`.
@@ -316,8 +320,7 @@ These are only tested:
 - Other types: generated searches of records, byte keys, i128s and dates, and a fixed example each of
   another program's records, distinct types, decimals and tuples.
 
-Some indexes and sums, and the order of a condition's bounds, are still checked at run time, and
-`stet add` counts them as guards that could panic. For the five types at the top of this section,
-those in summaries, columns and conditions are proved never to fail. Your build can't see that, so it
-rejects calls such as `add_all` and `ask` under `must not panic`. It accepts them under
-`must only panic explicitly`.
+`stet add` reports guards that could panic. They're checks at run time of some indexes and sums, and of
+the order of a condition's bounds. For the five types above, the guards in summaries, columns and
+conditions are proved never to fail. Your build can't see those proofs, so it rejects calls such as
+`add_all` and `ask` under `must not panic`. It accepts them under `must only panic explicitly`.
