@@ -1,0 +1,74 @@
+// Other tools write JSON too. Whatever an entry holds, a column has to read it as a summary would,
+// unless it's the last and has only a count.
+
+import covering { Column, Summary }
+import json { Json }
+import ./helpers { Expiry }
+
+const count = `"count":2`
+
+const members: List<Text> = [
+  count,
+  `"low":3`,
+  `"high":5`,
+  `"low":null`,
+  `"high":null`,
+  `"count":null`,
+  `"min":3`,
+  `"Count":2`,
+  `"note":{"low":3}`,
+  `"stet_version":1`,
+  `"stet_version":2`,
+]
+
+// Every list of up to `most` members, in every order and with repeats.
+fn member_lists(most: Size) -> List<List<Text>> {
+  var lists: List<List<Text>> = [[]]
+  if most > 0 {
+    for rest in member_lists(most - 1) {
+      for member in members { lists.push([member] + rest) }
+    }
+  }
+
+  lists
+}
+
+type Reader = trying | plain | strict | saved
+
+fn Reader.read<T: Json + Owned>(self, entries: [Text]) -> T? {
+  text = "[" + entries.join(",") + "]"
+  match self {
+    :trying => json.try_decode<T>(text)
+    :plain => json.decode<T>(text) catch _ { return none }
+    :strict => json.decode_strict<T>(text) catch _ { return none }
+    :saved => json.decode_saved<T>(text) catch _ { return none }
+  }
+}
+
+// Tries the entry by itself, after a range, and before each kind of entry.
+fn check_entry<T: Ordered + Owned + Copy + Json>(reader: Reader, entry: Text) {
+  (below, above) = (`{"low":1,"high":1,"count":1}`, `{"low":9,"high":9,"count":1}`)
+  bare_count = "\{{count}}"
+  lists: List<List<Text>> = [[entry], [below, entry], [entry, above], [entry, bare_count]]
+  for entries in lists {
+    (ranges, missing) = if entries.last() == bare_count {
+      (entries[..entries.size - 1], 2)
+    } else {
+      (entries[..], 0)
+    }
+
+    expected = reader.read<Summary<T>>(ranges).map(summary => (summary, missing))
+    found = reader.read<Column<T>>(entries).map(column => (column.present, column.missing))
+    expect (entries, found) == (entries, expected)
+  }
+}
+
+test "a column's JSON is a summary's, and then at most a bare count" {
+  reader = each(Reader.all)
+  ends: List<Text> = each([], [`"low":3`, `"high":5`])
+  for rest in member_lists(3) {
+    entry = "\{" + (ends + rest).join(",") + "}"
+    check_entry<Int>(reader, entry)
+    check_entry<Expiry>(reader, entry)
+  }
+}
