@@ -21,6 +21,8 @@ None.
 9. A call that fails changes nothing.
 10. Dividing a summary or a column changes neither its total nor its missing count. The rules above
     then hold of my divided values, so a search never skips a row whose divided value matches.
+11. A column read from JSON has missing values only if its last entry is a bare count, with no other
+    name. Every other entry has to be one that a summary would accept as a range.
 
 ## Other rules
 - "Some" rules out "all": one row certainly matches, and another is certainly false or unknown.

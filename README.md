@@ -120,6 +120,10 @@ and another is certainly false or unknown.
 A Column can be written as JSON or bytes too. For a format of your own, save its `present.ranges` and
 its `missing`, and pass both to `Column.of_ranges`.
 
+In JSON, a column is its ranges, and then an entry such as `{"count":2}` if any values are missing. Only
+a last entry that has a count and no other name stands for missing values. Every other entry has to be
+one that a Summary would accept as a range, so `[{"min":1,"max":5,"count":3}]` is refused.
+
 A stored Summary reads as a Column with nothing missing, by itself or in a record of yours, so you can
 change a field's type and keep your data. If your program has a saved/ folder, `stet check` then asks
 you to confirm that with `stet accept`, and its `Summary=Column`, `Range=Entry` and `Column:same` are
@@ -310,6 +314,8 @@ These are only tested:
 - That a whole search can't panic, even 100,000 levels deep, and which totals `TotalsDiffer` gives.
 - That a column closes the gaps that a summary of its present values would.
 - Reading JSON back into a Summary or a Column, which passes its ranges to `of_ranges`.
+- That a column read from JSON only has missing values if its last entry is a bare count, and that its
+  other entries are read as a summary's are.
 - That a stored Summary reads as a Column, and that a program which saved summaries before there were
   columns still builds.
 - That neither format changes, and that a copy that's cut short or has a wrong byte is refused or

@@ -3,9 +3,10 @@
 // This isn't a field of Summary, because a program that has recorded its saved types stops building
 // if the code that reads a Summary changes. See test/upgrading.sh.
 
-part proofs/columns
+part column_json, proofs/columns
 
 import bytes { Bytes }
+import format
 import json { Json }
 import ./answers { Answer, MatchCount }
 import ./conditions { Condition }
@@ -62,7 +63,6 @@ pub fn Column.of_ranges(take saved: List<Range<T>>, missing: Int) -> Column<T>? 
 // A stored range, or with no ends, the count of missing values.
 pub data Entry<T: Ordered + Owned + Copy> { low: T?, high: T?, count: Int }
 
-Entry<T: Ordered + Owned + Copy + Json> is Json
 Entry<T: Ordered + Owned + Copy + Bytes<For>> is Bytes
 
 // In JSON or bytes, a column is written as its ranges, and then one more entry if any values are

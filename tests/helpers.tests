@@ -74,6 +74,9 @@ pub data Expiry { is_never: Bool, day: Int }
 Expiry is Ordered
 
 pub Expiry is StandIn {
-  fn stand_in(self) -> Int? { if @is_never { none } else { some(@day) } }
+  fn stand_in(self) -> Int? {
+    if @is_never { none } else { some(@day) }
+  }
+
   fn from_stand_in(take day: Int?) -> Expiry? { Expiry { is_never: day is none, day: day else 0 } }
 }

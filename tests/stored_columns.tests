@@ -118,6 +118,42 @@ test "a bare count is missing values, and a range may have names that a summary 
   expect json.decode<Footer>(`{"name":"Mon","delays":` + saved + "}").delays == column
 }
 
+test "a refusal says which name an entry lacks" {
+  (entry, path) = each(
+    (`{"min":4,"max":5,"count":3}`, "[1].low"),
+    (`{"low":4,"max":5,"count":3}`, "[1].high"),
+    (`{"low":4,"high":5}`, "[1].count"),
+  )
+
+  _ = json.decode<Column<Int>>(`[{"low":1,"high":2,"count":2},` + entry + "]") catch e {
+    expect e.path == path and e.cause == :missing
+    return
+  }
+
+  panic("it was accepted")
+}
+
+data Price is Ordered { cents: Int }
+data PriceV1 is Json { dollars: u8 }
+data Till { prices: Column<(Price, Bool)> }
+
+Price is Json {
+  version = 2
+  fn upgrade(take old: PriceV1) -> Price { Price { cents: Int(old.dollars) * 100 } }
+}
+
+Till is Json { is_saved = true }
+
+fn till_json(price: Text) -> Text {
+  `{"prices":[{"low":[` + price + `,false],"high":[` + price + `,true],"count":2},{"count":1}]}`
+}
+
+test "a saved column's values are upgraded, and keep their versions" {
+  upgraded = till_json(`{"stet_version":2,"cents":300}`)
+  saved = each(till_json(`{"dollars":3}`), upgraded)
+  expect json.encode(json.decode_saved<Till>(saved)) == upgraded
+}
+
 fn read(stored: [u8], is_json: Bool) -> Column<Int>? {
   if is_json { json.try_decode(try stored.utf8()) } else { bytes.try_decode(stored) }
 }
