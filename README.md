@@ -124,6 +124,17 @@ In JSON, a column is its ranges, and then an entry such as `{"count":2}` if any 
 a last entry that has a count and no other name stands for missing values. Every other entry has to be
 one that a Summary would accept as a range, so `[{"min":1,"max":5,"count":3}]` is refused.
 
+If your saved/ folder recorded columns with a version that didn't refuse that, `stet check` may say that
+the code that reads them has changed. Everything that the package wrote still reads as it did, and is
+written the same way. So run the command that it prints, with `Entry:same` only if it asks for that too:
+
+```sh
+from=from_deps/local_covering/src
+stet accept src/main.stet $from/columns.Column:same $from/columns.Entry:same
+```
+
+A program that has only saved summaries has nothing to confirm.
+
 A stored Summary reads as a Column with nothing missing, by itself or in a record of yours, so you can
 change a field's type and keep your data. If your program has a saved/ folder, `stet check` then asks
 you to confirm that with `stet accept`, and its `Summary=Column`, `Range=Entry` and `Column:same` are
@@ -317,7 +328,7 @@ These are only tested:
 - That a column read from JSON only has missing values if its last entry is a bare count, and that its
   other entries are read as a summary's are.
 - That a stored Summary reads as a Column, and that a program which saved summaries before there were
-  columns still builds.
+  columns still builds. So does one that recorded its columns earlier, once it has confirmed the change.
 - That neither format changes, and that a copy that's cut short or has a wrong byte is refused or
   still makes a working summary. There are fixed samples for Ints, floats, moments and texts, and for
   a column of Ints.
