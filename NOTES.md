@@ -11,13 +11,16 @@ None.
    count add up exactly to my total, also after merging and storing.
 4. An answer of none, some or all is never wrong, and nor are its bounds, so a search never skips a
    batch that it needs. With several columns, that's about the rows that match the search one by one,
-   whatever is missing and however the columns line up.
+   whatever is missing and however the columns line up. It holds so long as I keep to README.md, as
+   with rule 8's limit on bytes.
 5. A summary never has more ranges than I allowed.
 6. A gap is only closed when space runs out, and then it's the narrowest.
 7. When each column appears once, I'm only told "can't tell" if the summaries leave the answer open,
    so a search in an open gap skips the batch.
-8. A summary or a column that I stored can be read by every later version. A stored summary serves as
-   a column with nothing missing.
+8. A summary or a column that I stored can be read by every later version, as the kind that was written
+   and with the same meaning, and what's written doesn't change. A stored summary serves as a column
+   with nothing missing, and a column with missing values is refused as a summary. The one limit: if a
+   type's values are stored as optionals, its bytes have to be read as the kind that was written.
 9. A call that fails changes nothing.
 10. Dividing a summary or a column changes neither its total nor its missing count. The rules above
     then hold of my divided values, so a search never skips a row whose divided value matches.

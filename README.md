@@ -117,6 +117,7 @@ and another is certainly false or unknown.
 - "Not" unknown is unknown. False "and" unknown is false, true "or" unknown is true, and otherwise
   unknown stays unknown.
 
+### Storing a column
 A Column can be written as JSON or bytes too. For a format of your own, save its `present.ranges` and
 its `missing`, and pass both to `Column.of_ranges`.
 
@@ -135,10 +136,61 @@ stet accept src/main.stet $from/columns.Column:same $from/columns.Entry:same
 
 A program that has only saved summaries has nothing to confirm.
 
+### From a stored summary to a column
 A stored Summary reads as a Column with nothing missing, by itself or in a record of yours, so you can
-change a field's type and keep your data. If your program has a saved/ folder, `stet check` then asks
-you to confirm that with `stet accept`, and its `Summary=Column`, `Range=Entry` and `Column:same` are
-all true. A column with missing values is refused if it's read as a Summary.
+change a field's type and keep your data. A column with missing values is refused if it's read as a
+Summary. Both of those hold in JSON for every type, and in bytes with one exception.
+
+**If a type's values are stored as optionals, its bytes have to be read as the kind that was written,
+summary or column.** That's a type whose stand-in is an optional, such as an expiry whose "never" is
+stored as none. A summary of three "never"s has the same bytes as a column of three missing values, so
+reading one as the other gives wrong answers with no warning.
+
+For such a type, read each old summary as a Summary, and pass it to `Column.of`. Keep track of which
+kind each one is. In a record, a version does both:
+
+```stet
+import bytes { Bytes }
+import local/covering { Column, Condition, Range, Summary }
+
+data Expiry { is_never: Bool, day: Int }
+Expiry is Ordered
+Expiry is StandIn {
+  fn stand_in(self) -> Int? {
+    if @is_never { none } else { some(@day) }
+  }
+
+  fn from_stand_in(take day: Int?) -> Expiry? { Expiry { is_never: day is none, day: day else 0 } }
+}
+
+data FooterV1 is Bytes { expiries: Summary<Expiry> }  // This is the record as you used to write it.
+
+data Footer { expiries: Column<Expiry> }
+Footer is Bytes {
+  is_saved = true  // This writes the version. It goes on the outermost type that you save.
+  version = 2
+  fn upgrade(take old: FooterV1) -> Footer { Footer { expiries: Column.of(old.expiries) } }
+}
+
+test "an old summary of three nevers" {
+  no_end = Expiry { is_never: true, day: 0 }
+  summary = Summary.of_ranges([Range { low: no_end, high: no_end, count: 3 }]) else panic("refused")
+
+  // If it was stored by itself,
+  stored = bytes.encode(summary)
+  column = Column.of(bytes.try_decode<Summary<Expiry>>(stored) else panic("refused"))
+  expect column.missing == 0 and column.ask(Condition.equal_to(no_end)) == :all_match
+
+  // or in a record.
+  old_footer = bytes.encode(FooterV1 { expiries: summary })
+  expect bytes.try_decode<Footer>(old_footer) == Footer { expiries: column }
+}
+```
+
+If your program has a saved/ folder, `stet check` asks you to confirm either change with `stet accept`.
+Where you may just change a field's type, its `Summary=Column`, `Range=Entry` and `Column:same` are all
+true. For a value type that you declared, it may also ask for `Entry:same`, or for your record's own, as
+in `Footer:same`. Those are true too, after either change.
 
 ## Several columns
 A `Field` says where one column is in your batches, and where its value is in your rows.
@@ -327,8 +379,10 @@ These are only tested:
 - Reading JSON back into a Summary or a Column, which passes its ranges to `of_ranges`.
 - That a column read from JSON only has missing values if its last entry is a bare count, and that its
   other entries are read as a summary's are.
-- That a stored Summary reads as a Column, and that a program which saved summaries before there were
-  columns still builds. So does one that recorded its columns earlier, once it has confirmed the change.
+- That a stored Summary reads as a Column, apart from the bytes of values that are stored as optionals.
+  Those read back as the kind that was written, and convert as shown above.
+- That a program which saved summaries before there were columns still builds. So does one that recorded
+  its columns earlier, once it has confirmed the change.
 - That neither format changes, and that a copy that's cut short or has a wrong byte is refused or
   still makes a working summary. There are fixed samples for Ints, floats, moments and texts, and for
   a column of Ints.

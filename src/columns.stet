@@ -67,7 +67,8 @@ Entry<T: Ordered + Owned + Copy + Bytes<For>> is Bytes
 
 // In JSON or bytes, a column is written as its ranges, and then one more entry if any values are
 // missing. So a stored Summary reads as a Column, and a Summary's reader refuses a column whose
-// missing values it would lose.
+// missing values it would lose. Neither holds for the bytes of a T that's stored as an optional,
+// where a range's end can look like one that isn't there.
 pub Column<T: Ordered + Owned + Copy> is StandIn {
   rejection = "must be a summary's ranges, and then the count of any missing values"
 
