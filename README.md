@@ -52,10 +52,23 @@ skips, but never for a wrong answer.
 A Summary can be written as JSON or bytes, by itself or in a record of yours. For a format of your
 own, save its `ranges`, and pass them to `Summary.of_ranges`. Either way, ranges that no summary could
 have are refused. Damage that leaves them plausible can't be seen, so use a checksum if you need one.
+There's [one limit](#from-a-stored-summary-to-a-column) on reading it as a Column.
 
-A saved summary of your own type is only true if its values read back whole, and in the same order.
-So don't `skip` a field of that type, and rebuild your summaries if you reorder its fields. Otherwise
-they may be accepted, and then skip a batch that matches.
+A saved summary is only true if its values read back whole, and in the same order. So don't `skip` a
+field of your value type, or give it a stand-in that loses anything.
+
+**When you change a value type, rebuild its summaries and columns from their rows, unless every stored
+value reads back as exactly the value that its row now has, and all values compare as they did.** A
+summary doesn't record its type, so otherwise it may be accepted, and then skip a batch that matches.
+`stet check` allows some of these changes. If you aren't sure, rebuild.
+
+| Change | Rebuild? |
+|-|-|
+| F32 to F64 | Yes. In JSON, 0.1 reads back as an F64's 0.1, which isn't the F32 widened. |
+| A Decimal's places | Yes. In bytes, 1.50 reads back with three places as 0.150. |
+| Reordering a record's fields | Yes. The values read back, but sort differently. |
+| A different unit | Yes, or [divide](#a-coarser-unit) them if they're Ints. |
+| A u32 to an Int | No. Each number reads back as it was, and in the same order. |
 
 Adding a NaN fails with `Unordered`, and a total over 2^63 - 1 fails with `TooManyValues`. A call that
 fails changes nothing.
@@ -386,6 +399,7 @@ These are only tested:
 - That neither format changes, and that a copy that's cut short or has a wrong byte is refused or
   still makes a working summary. There are fixed samples for Ints, floats, moments and texts, and for
   a column of Ints.
+- The examples of changing a value type, apart from its unit.
 - That the ready-made measures give sensible widths, and that a measure is only called with a lower
   and a higher value.
 - Other types: generated searches of records, byte keys, i128s and dates, and a fixed example each of
