@@ -11,9 +11,9 @@ None.
    count add up exactly to my total, also after merging and storing.
 4. An answer of none, some or all is never wrong, and nor are its bounds, so a search never skips a
    batch that it needs. With several columns, that's about the rows that match the search one by one,
-   whatever is missing and however the columns line up. It holds so long as I keep to README.md: I keep
-   to rule 8's limit on bytes, and rebuild my summaries after a change of type that alters what a value
-   reads back as, or how values compare.
+   whatever is missing and however the columns line up. It holds so long as I keep to README.md: I
+   treat a NaN as missing and don't drop it, keep to rule 8's limit on bytes, and rebuild my summaries
+   after a change of type that alters what a value reads back as, or how values compare.
 5. A summary never has more ranges than I allowed.
 6. A gap is only closed when space runs out, and then it's the narrowest.
 7. When each column appears once, I'm only told "can't tell" if the summaries leave the answer open,

@@ -71,7 +71,8 @@ summary doesn't record its type, so otherwise it may be accepted, and then skip 
 | A u32 to an Int | No. Each number reads back as it was, and in the same order. |
 
 Adding a NaN fails with `Unordered`, and a total over 2^63 - 1 fails with `TooManyValues`. A call that
-fails changes nothing.
+fails changes nothing. **Don't drop the NaN and carry on,** or the summary won't be true of its batch.
+[Treat it as missing](#a-batch-with-a-nan) instead.
 
 ## Asking
 Make a `Condition` with `equal_to`, `one_of`, `between` (which includes both ends), `below`, `at_most`,
@@ -115,7 +116,7 @@ test "a batch with blanks" {
 | Call | What it does |
 |-|-|
 | `ColumnSummarizer.new(capacity, measure)` | Starts a column. Missing values use none of its ranges. |
-| `add(value)`, `add_all(values)` | Adds optional values, where none is a missing one. A NaN still fails. |
+| `add(value)`, `add_all(values)` | Adds optional values, where none is a missing one. A NaN still fails, so [pass none for it](#a-batch-with-a-nan). |
 | `add_missing(count)` | Adds any number at once, as for a column that an old batch never had. A negative number fails with `NegativeCount`. |
 | `merge(column)` | Adds what another column stands for. |
 | `column()` | A copy of the `Column` so far. It has a Summary called `present`, a count called `missing`, and a total `count`. The limit of 2^63 - 1 is on that total. |
@@ -129,6 +130,50 @@ and another is certainly false or unknown.
   false. Every comparison is unknown, even a backward `between`.
 - "Not" unknown is unknown. False "and" unknown is false, true "or" unknown is true, and otherwise
   unknown stays unknown.
+
+### A batch with a NaN
+Adding a NaN fails, and you mustn't drop it. A summary of 1.0 alone says that all of its values are
+below 2, which isn't true of a batch of 1.0 and NaN. Treat each NaN as missing, both when you summarize
+a batch and when you test its rows. Use one function for both, so that they agree.
+
+```stet
+import local/covering { Column, ColumnSummarizer, Condition, Field, MatchCount }
+import local/covering/gaps
+
+data Row { reading: F64 }
+data Batch { readings: Column<F64> }
+
+fn readings_in(batch: Batch) -> Column<F64> { batch.readings }
+
+fn reading_of(row: Row) -> F64? {
+  if row.reading.is_nan() { none } else { row.reading }
+}
+
+test "a batch with a NaN" {
+  rows = [Row { reading: 1.0 }, Row { reading: 0.0 / 0.0 }]
+  var summarizer = ColumnSummarizer.new(8, gaps.floats)
+  summarizer.add_all(rows.map(reading_of))
+  batch = Batch { readings: summarizer.column() }
+  expect batch.readings.count == 2
+
+  reading = Field(readings_in, reading_of)
+  low = reading.matching(Condition.below(2.0))
+  expect low.ask(batch) == :some_match
+  expect low.count_matches(batch) == MatchCount { at_least: 1, at_most: 1 }
+  expect rows.map(row => low.matches(row)) == [true, false]
+
+  blank = reading.matching(Condition.missing())
+  expect blank.ask(batch) == :some_match
+  expect blank.count_matches(batch) == MatchCount { at_least: 1, at_most: 1 }
+  expect rows.map(row => blank.matches(row)) == [false, true]
+
+  expect low.not().ask(batch) == :no_match  // The NaN matches neither.
+}
+```
+
+`Field` and searches are explained [below](#several-columns). Without them, test a row with
+`condition.matches_optional(reading_of(row))`. Do the same for a value that has a NaN inside it, such as
+a pair. Those are the values for which `value != value`.
 
 ### Storing a column
 A Column can be written as JSON or bytes too. For a format of your own, save its `present.ranges` and
@@ -399,6 +444,7 @@ These are only tested:
 - That neither format changes, and that a copy that's cut short or has a wrong byte is refused or
   still makes a working summary. There are fixed samples for Ints, floats, moments and texts, and for
   a column of Ints.
+- That a search is right about a batch whose NaNs are treated as missing, as shown above.
 - The examples of changing a value type, apart from its unit.
 - That the ready-made measures give sensible widths, and that a measure is only called with a lower
   and a higher value.
