@@ -31,7 +31,6 @@ None.
 ## Other rules
 - "Some" rules out "all": one row certainly matches, and another is certainly false or unknown.
 - An empty summary, or a batch of no rows, answers "none", though "all" would be true too.
-- "A few" ranges means up to a few thousand, and no capacity is refused for being large.
 - Any two values, even whole numbers, are taken to have others between them. So "above 3 and below 4"
   may get `:cannot_tell`, though no Int is both.
 - Checksums, type tags and units are the storing program's job.

@@ -39,7 +39,7 @@ searches rows with missing values.
 ## Summarizing
 | Call | What it does |
 |-|-|
-| `Summarizer.new(capacity, measure)` | Starts a summary of at most `capacity` ranges. A point counts as one. A capacity under 1 panics. |
+| `Summarizer.new(capacity, measure)` | Starts a summary of at most `capacity` ranges. A point counts as one. [Start with 64](#speed). A capacity under 1 panics. |
 | `add(value)`, `add_all(values)` | Adds values, in any order. |
 | `merge(summary)` | Adds what another summary stands for. Merge into a new summarizer to shrink a summary, or to carry on with a saved one. |
 | `summary` | The `Summary` so far. It has `ranges`, each with a `low`, a `high` and a `count`, and a total `count`. |
@@ -351,6 +351,9 @@ test "milliseconds to seconds" {
   divide one twice, or merge two that are in different units.
 
 ## Speed
+**Start with a capacity of 64.** Raise it only if that skips more of your batches, and time your own data
+when you do. No capacity is refused for being large, but adding and merging both get slower with it.
+
 bench/main.stet gave about these times, on streams of two million Ints.
 
 | Each call | 16 ranges | 64 ranges | 1,024 ranges |
@@ -367,9 +370,21 @@ bench/main.stet gave about these times, on streams of two million Ints.
 That search tests a row in about 15 ns. Asking copies a column for each condition on it, which costs
 more if its values are texts.
 
-Keep the capacity to a few thousand at most, since an `add` that closes a gap may go through every
-range. With 1,024 ranges, batches of 10,000 scattered values took 1.4 µs a value. With 65,536, one
-batch of a million took over a minute.
+It gave these totals for texts, which were scattered URLs, and for small merges into a full column.
+
+| Ranges | 16 | 64 | 256 | 1,024 | 4,096 |
+|-|-|-|-|-|-|
+| Summarizing 100 batches of 10,000 URLs | 0.05 s | 0.07 s | 0.16 s | 1.0 s | 6.6 s |
+| Merging in 20,000 columns of eight URLs | 0.03 s | 0.07 s | 0.22 s | 0.9 s | 4.8 s |
+| Merging in 20,000 columns of eight Ints | 0.004 s | 0.01 s | 0.03 s | 0.24 s | 2.0 s |
+
+**A merge's cost depends on the number of ranges in both summaries,** and not on how many values they
+stand for. It copies and sorts all of them, so merging into a full summary costs about the same however
+little it adds, even a column with only missing values. Texts cost more to copy and compare than Ints.
+
+An `add` that closes a gap may go through every range too, and a short batch closes gaps more often than
+a long stream does. With 1,024 ranges, batches of 10,000 scattered Ints took 1.4 µs a value. With 65,536,
+one batch of a million took over a minute.
 
 ## What's proved
 The proofs cover five types of value: Ints, floats, moments, texts, and pairs of an Int and a float.

@@ -1,4 +1,4 @@
-// Times adding, merging and asking, on streams of several shapes.
+// Times adding, merging and asking, on streams of Ints of several shapes, and on URLs.
 
 import covering { Capacity, Column, ColumnSummarizer, Condition, Field, Summarizer, Summary }
 import random
@@ -66,6 +66,47 @@ fn time_searching(column: Column<Int>, values: [Int]) {
   Console.print("  test a row: {nanoseconds_each(start, values.size)} ns, with {found} matches")
 }
 
+fn url(edit rng: random.Rng) -> Text {
+  "https://example.com/users/{rng.below(1_000_000)}/posts/{rng.below(1_000_000)}"
+}
+
+fn column_of(urls: [Text], capacity: Capacity) -> Column<Text> {
+  var summarizer = ColumnSummarizer.new(capacity, gaps.texts)
+  for url in urls { summarizer.add(url) }
+  summarizer.column()
+}
+
+fn time_adding_texts(urls: [Text], capacity: Capacity) {
+  start = Clock.monotonic()
+  var batches = 0
+  for batch in urls.chunks(10_000) { batches += Int(column_of(batch, capacity).count > 0) }
+  Console.print("  add {batches} batches of URLs: {(Clock.monotonic() - start).ms()} ms")
+}
+
+// Merges columns of eight values each into one that has used all of its ranges.
+fn time_small_merges<T: Ordered + Owned + Copy, Gap: Ordered + Owned + Copy>(
+  kind: Str,
+  values: [T],
+  capacity: Capacity,
+  take measure: fn(T, T) -> Gap,
+) {
+  var small = List<Column<T>>()
+  for eight in values[..160_000].chunks(8) {
+    var summarizer = ColumnSummarizer.new(8, measure)
+    for value in eight { summarizer.add(value) }
+    small.push(summarizer.column())
+  }
+
+  var full = ColumnSummarizer.new(capacity, measure)
+  for value in values[160_000..170_000] { full.add(value) }
+
+  start = Clock.monotonic()
+  for column in small { full.merge(column) }
+  time = (Clock.monotonic() - start).ms()
+  kept = full.column().present.ranges.size
+  Console.print("  merge {small.size} columns of eight {kind}: {time} ms, into {kept} ranges")
+}
+
 fn main() {
   var rng = random.new(1)
   scattered = List.filled_by(stream_size, _ => rng.below(1_000_000_000))
@@ -79,5 +120,13 @@ fn main() {
     time_merging(summary, capacity / 2)
     time_asking(summary, scattered[..100_000])
     time_searching(time_adding_to_column(scattered, capacity), scattered[..100_000])
+  }
+
+  urls = List.filled_by(1_000_000, _ => url(edit rng))
+  for capacity in [16, 64, 256, 1024, 4096] {
+    Console.print("{capacity} ranges")
+    time_adding_texts(urls, capacity)
+    time_small_merges("URLs", urls, capacity, gaps.texts)
+    time_small_merges("Ints", scattered, capacity, gaps.ints)
   }
 }
