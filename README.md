@@ -248,7 +248,8 @@ test "an old summary of three nevers" {
 If your program has a saved/ folder, `stet check` asks you to confirm either change with `stet accept`.
 Where you may just change a field's type, its `Summary=Column`, `Range=Entry` and `Column:same` are all
 true. For a value type that you declared, it may also ask for `Entry:same`, or for your record's own, as
-in `Footer:same`. Those are true too, after either change.
+in `Footer:same`. Those are true too, after either change. But if it says that your record may be saved
+where versions aren't written, don't confirm that. Add `is_saved = true` to the type that holds it.
 
 ## Several columns
 A `Field` says where one column is in your batches, and where its value is in your rows.
@@ -382,9 +383,9 @@ It gave these totals for texts, which were scattered URLs, and for small merges 
 stand for. It copies and sorts all of them, so merging into a full summary costs about the same however
 little it adds, even a column with only missing values. Texts cost more to copy and compare than Ints.
 
-An `add` that closes a gap may go through every range too, and a short batch closes gaps more often than
-a long stream does. With 1,024 ranges, batches of 10,000 scattered Ints took 1.4 µs a value. With 65,536,
-one batch of a million took over a minute.
+An `add` that closes a gap may go through every range too, and scattered values close gaps more often in a
+short batch than in a long stream. With 1,024 ranges, batches of 10,000 scattered Ints took 1.4 µs a value.
+With 65,536, one batch of a million took over a minute.
 
 ## What's proved
 The proofs cover five types of value: Ints, floats, moments, texts, and pairs of an Int and a float.
