@@ -83,7 +83,7 @@ lists.
 
 | `summary.ask(condition)` | Means |
 |-|-|
-| `:no_match` | No value matches. This is the only answer that lets a search skip the batch. |
+| `:no_match` | No value matches, or the batch is empty. This is the only answer that lets a search skip the batch. |
 | `:some_match` | At least one value matches, and at least one doesn't. |
 | `:all_match` | Every value matches. |
 | `:cannot_tell` | The ranges don't show which of those is true. |
@@ -117,7 +117,7 @@ test "a batch with blanks" {
 |-|-|
 | `ColumnSummarizer.new(capacity, measure)` | Starts a column. Missing values use none of its ranges. |
 | `add(value)`, `add_all(values)` | Adds optional values, where none is a missing one. A NaN still fails, so [pass none for it](#a-batch-with-a-nan). |
-| `add_missing(count)` | Adds any number at once, as for a column that an old batch never had. A negative number fails with `NegativeCount`. |
+| `add_missing(count)` | Adds any number at once, as for a column that an old batch never had. Adding 0 changes nothing, and a negative number fails with `NegativeCount`. |
 | `merge(column)` | Adds what another column stands for. |
 | `column()` | A copy of the `Column` so far. It has a Summary called `present`, a count called `missing`, and a total `count`. The limit of 2^63 - 1 is on that total. |
 | `column.ask(condition)`, `column.count_matches(condition)` | As for a summary, but about all of the rows. |
@@ -126,8 +126,8 @@ test "a batch with blanks" {
 
 Conditions follow SQL, and only true is a match. So `:some_match` means that one row certainly matches,
 and another is certainly false or unknown.
-- On a missing value, `missing` and `anything` are true. `present`, `nothing` and `one_of([])` are
-  false. Every comparison is unknown, even a backward `between`.
+- On a missing value, `missing`, `anything` and `all_of([])` are true. `present`, `nothing`,
+  `one_of([])` and `any_of([])` are false. Every comparison is unknown, even a backward `between`.
 - "Not" unknown is unknown. False "and" unknown is false, true "or" unknown is true, and otherwise
   unknown stays unknown.
 
@@ -346,7 +346,7 @@ test "milliseconds to seconds" {
 
 - The total stays the same, and missing values stay missing.
 - Ranges that come to share an end are joined, so there may be fewer. Divided by 1000, 1200 to 4800 and
-  4900 to 7000 become 1 to 7.
+  4900 to 7000 become 1 to 7. Ranges that only become neighbors, such as 1 to 4 and 5 to 7, stay apart.
 - A divisor of 0 or less fails with `NonPositiveDivisor`, even if the summary is empty.
 - A summary doesn't record its unit. Keep track of which ones you've converted, so that you don't
   divide one twice, or merge two that are in different units.
@@ -400,7 +400,7 @@ Proved of one summary or column:
   of `count_matches`.
 - Those bounds are as tight as the ranges allow, and the answer is only `:cannot_tell` when they leave
   it open. So asking about a value or a range that lies in an open gap always gets `:no_match`. This
-  treats any two values as having others between them, even 3 and 4.
+  treats any two values as having others between them, so "above 3 and below 4" may get `:cannot_tell`.
 - A `Summarizer` only closes as many gaps as it must, and those are the narrowest by your measure, with
   ties settled as NOTES.md says. `add_all` chooses again after each value, and a merge also joins the
   ranges that overlap. That a `ColumnSummarizer` closes the same gaps is only tested.
