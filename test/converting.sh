@@ -1,14 +1,7 @@
 #!/bin/sh
 # A program whose values are stored as optionals turns its saved summaries into columns, as the
 # README says. One build writes a footer, and the next has to read it.
-set -eu
-
-package=$PWD
-work=$(mktemp -d)
-trap 'rm -rf "$work"' EXIT
-stet new "$work/importer" tool empty >/dev/null
-cd "$work/importer"
-stet add "$package" local/covering >/dev/null 2>&1
+. test/common/importer.sh
 
 cat >src/expiries.stet <<'END'
 pub data Expiry { is_never: Bool, day: Int }

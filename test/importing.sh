@@ -1,13 +1,6 @@
 #!/bin/sh
 # Adds the package to a program of its own, and uses it at that program's types.
-set -eu
-
-package=$PWD
-work=$(mktemp -d)
-trap 'rm -rf "$work"' EXIT
-stet new "$work/importer" tool empty >/dev/null
-cd "$work/importer"
-stet add "$package" local/covering >/dev/null 2>&1
+. test/common/importer.sh
 
 cat >src/main.stet <<'END'
 import bytes { Anywhere, Bytes }

@@ -3,14 +3,7 @@
 #
 # test/recorded is that program's saved/ folder, as `stet accept` wrote it then. It has a copy of the
 # code that reads a Summary, and the program's build stops if that code changes. Don't record it again.
-set -eu
-
-package=$PWD
-work=$(mktemp -d)
-trap 'rm -rf "$work"' EXIT
-stet new "$work/importer" tool empty >/dev/null
-cd "$work/importer"
-stet add "$package" local/covering >/dev/null 2>&1
+. test/common/importer.sh
 cp -R "$package/test/recorded" saved
 
 cat >src/main.stet <<'END'

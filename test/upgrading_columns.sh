@@ -4,14 +4,7 @@
 #
 # test/recorded_columns is that program's saved/ folder, as `stet accept` wrote it then. Don't record
 # it again.
-set -eu
-
-package=$PWD
-work=$(mktemp -d)
-trap 'rm -rf "$work"' EXIT
-stet new "$work/importer" tool empty >/dev/null
-cd "$work/importer"
-stet add "$package" local/covering >/dev/null 2>&1
+. test/common/importer.sh
 cp -R "$package/test/recorded_columns" saved
 
 cat >src/main.stet <<'END'
