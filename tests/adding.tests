@@ -1,5 +1,5 @@
 import covering { Summarizer, Unordered }
-import ./helpers { Few, Small, ints, is_true_of, nonsense, partly_nonsense, sketch, summary_of }
+import ./helpers { Few, Small, describes, ints, nonsense, partly_nonsense, sketch, summary_of }
 
 test "values stay as points while there's room" {
   expect sketch(summary_of([], 3)) == ""
@@ -27,28 +27,25 @@ test "one range is the minimum and the maximum" {
 fn ratio(low: F64, high: F64) -> F64 { high / low }
 
 test "the caller's measure decides what's narrow" {
-  var summarizer = Summarizer.new(3, ratio)
-  summarizer.add_all([1.0, 2.0, 1000.0, 1100.0])
-  expect sketch(summarizer.summary) == "1 x1, 2 x1, 1000..1100 x2"
+  summary = summary_of([1.0, 2.0, 1000.0, 1100.0], 3, ratio)
+  expect sketch(summary) == "1 x1, 2 x1, 1000..1100 x2"
 }
 
 fn log_ratio(low: F64, high: F64) -> F64 { (high / low).ln() }
 
 test "a gap that measures as NaN is the last to close" {
-  var summarizer = Summarizer.new(3, log_ratio)
-  summarizer.add_all([-1.0, 10.0, 11.0, 1000.0])
-  expect sketch(summarizer.summary) == "-1 x1, 10..11 x2, 1000 x1"
+  summary = summary_of([-1.0, 10.0, 11.0, 1000.0], 3, log_ratio)
+  expect sketch(summary) == "-1 x1, 10..11 x2, 1000 x1"
 
   var smaller = Summarizer.new(2, log_ratio)
-  smaller.merge(summarizer.summary)
+  smaller.merge(summary)
   expect sketch(smaller.summary) == "-1 x1, 10..1000 x3"
 }
 
 test "so is one whose width has a NaN inside it" {
   expect partly_nonsense(0, 1).1.is_nan()
-  var summarizer = Summarizer.new(2, partly_nonsense)
-  summarizer.add_all([1, 2, 4, 0])
-  expect sketch(summarizer.summary) == "0 x1, 1..4 x3"
+  summary = summary_of([1, 2, 4, 0], 2, partly_nonsense)
+  expect sketch(summary) == "0 x1, 1..4 x3"
 }
 
 test "a NaN is refused, along with the rest of its batch" {
@@ -68,13 +65,12 @@ test "so is a value that contains a NaN" {
 
 test "a summary describes its values" (values: List<Small>, capacity: Few) {
   summary = summary_of(ints(values), capacity)
-  expect is_true_of(summary, ints(values))
+  expect describes(summary, ints(values))
   expect summary.ranges.size == min(capacity, Set.of(ints(values)).size)
 }
 
 test "it does so even if the measure is nonsense, or NaN" (values: List<Small>, capacity: Few) {
-  var summarizer = Summarizer.new(capacity, nonsense)
-  summarizer.add_all(ints(values))
-  expect is_true_of(summarizer.summary, ints(values))
-  expect summarizer.summary.ranges.size <= capacity
+  summary = summary_of(ints(values), capacity, nonsense)
+  expect describes(summary, ints(values))
+  expect summary.ranges.size <= capacity
 }

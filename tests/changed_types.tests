@@ -1,12 +1,9 @@
 // The README's examples of which changes to a value type call for rebuilding its summaries.
 
 import bytes { Anywhere, Bytes }
-import covering { Condition, Range, Summary }
+import covering { Condition, Summary }
 import json { Json }
-
-fn spanning<T: Ordered + Owned + Copy>(low: T, high: T, count: Int) -> Summary<T> {
-  Summary.of_ranges([Range { low, high, count }]) else panic("not a summary")
-}
+import ./helpers { summary_with }
 
 fn from_bytes<T: Ordered + Owned + Copy + Bytes<Anywhere>>(stored: [u8]) -> Summary<T> {
   bytes.try_decode<Summary<T>>(stored) else panic("it was refused")
@@ -14,7 +11,7 @@ fn from_bytes<T: Ordered + Owned + Copy + Bytes<Anywhere>>(stored: [u8]) -> Summ
 
 test "in JSON, an F32 doesn't read back as itself widened" {
   reading: F32 = 0.1
-  stale = json.decode<Summary<F64>>(json.encode(spanning(reading, reading, 1)))
+  stale = json.decode<Summary<F64>>(json.encode(summary_with([(reading, reading, 1)])))
   expect stale.ranges[0].low == 0.1
   expect stale.ask(Condition.equal_to(F64(reading))) == :no_match
 }
@@ -24,7 +21,7 @@ type Mills = Decimal(3)
 
 test "in bytes, a Decimal with more places reads back as a smaller number" {
   price: Cents = 1.50
-  expect from_bytes<Mills>(bytes.encode(spanning(price, price, 1))).ranges[0].low == 0.150
+  expect from_bytes<Mills>(bytes.encode(summary_with([(price, price, 1)]))).ranges[0].low == 0.150
 }
 
 data ByDay is Json { day: Int, hour: Int }
@@ -34,7 +31,7 @@ ByDay is Ordered
 ByHour is Ordered
 
 test "a record whose fields are reordered reads back, but a value leaves its range" {
-  summary = spanning(ByDay { day: 1, hour: 5 }, ByDay { day: 3, hour: 6 }, 3)
+  summary = summary_with([(ByDay { day: 1, hour: 5 }, ByDay { day: 3, hour: 6 }, 3)])
   expect summary.ask(Condition.equal_to(ByDay { day: 2, hour: 23 })) == :cannot_tell
 
   stale = json.decode<Summary<ByHour>>(json.encode(summary))
@@ -43,8 +40,8 @@ test "a record whose fields are reordered reads back, but a value leaves its ran
 
 test "a summary of u32s needs no rebuilding as one of Ints" (a: u32, b: u32) {
   (low, high) = (min(a, b), max(a, b))
-  summary = spanning(low, high, 2)
-  widened = spanning(Int(low), Int(high), 2)
+  summary = summary_with([(low, high, 2)])
+  widened = summary_with([(Int(low), Int(high), 2)])
   expect json.decode<Summary<Int>>(json.encode(summary)) == widened
   expect from_bytes<Int>(bytes.encode(summary)) == widened
 }

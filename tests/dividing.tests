@@ -1,15 +1,12 @@
-import covering { Condition, NonPositiveDivisor, Range, Summarizer, Summary, divide_summary }
+import covering { Condition, NonPositiveDivisor, Summarizer, Summary, divide_summary }
 import json
 import covering/gaps
-import ./helpers { Few, Small, difference, is_true_of, rounded_down, sketch, summary_of, verdict }
+import ./helpers {
+  Few, Small, describes, difference, rounded_down, sketch, summary_of, summary_with, verdict,
+}
 
 fn millis() -> Summary<Int> {
   summary_with([(1200, 4800, 5), (9000, 9000, 1), (61_000, 75_999, 3)])
-}
-
-fn summary_with(ranges: [(Int, Int, Int)]) -> Summary<Int> {
-  saved = ranges.map(((low, high, count)) => Range { low, high, count })
-  Summary.of_ranges(saved) else panic("no summary has these ranges")
 }
 
 fn asked(summary: Summary<Int>, condition: Condition<Int>) -> Text {
@@ -85,9 +82,8 @@ test "joined counts can add up to the largest total" {
 // Checks a division against the values themselves. A gap stays open unless its two ends become
 // equal.
 fn divides_truly(values: [Int], capacity: Few, divisor: Int) -> Bool {
-  var summarizer = Summarizer.new(capacity, gaps.ints)
-  summarizer.add_all(values)
-  (before, divided) = (summarizer.summary.ranges, divide_summary(summarizer.summary, divisor))
+  summary = summary_of(values, capacity, gaps.ints)
+  (before, divided) = (summary.ranges, divide_summary(summary, divisor))
 
   var lows = List<Int>()
   for at, range in before {
@@ -95,7 +91,7 @@ fn divides_truly(values: [Int], capacity: Few, divisor: Int) -> Bool {
     if at == 0 or rounded_down(before[at - 1].high, divisor) < low { lows.push(low) }
   }
 
-  is_true_of(divided, values.map(value => rounded_down(value, divisor)))
+  describes(divided, values.map(value => rounded_down(value, divisor)))
     and divided.ranges.map(range => range.low) == lows
     and Summary.of_ranges(divided.ranges) == divided
 }

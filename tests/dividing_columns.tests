@@ -3,7 +3,7 @@ import covering { Column, ColumnSummarizer, Condition, Field, NonPositiveDivisor
 import json
 import ./formulas { Formula, yes }
 import ./helpers {
-  Few, Small, all_missing, column_of, difference, is_true_of, rounded_down, sketch, verdict,
+  Few, Small, all_missing, column_of, describes, difference, rounded_down, sketch, verdict,
 }
 
 data Row { status: Small?, delay: Int? }
@@ -69,7 +69,7 @@ test "a search of a converted batch is never wrong about its divided rows" (
 
   rows =
     old_rows.map(row => Row { ..row, delay: row.delay.map(value => rounded_down(value, divisor)) })
-  expect is_true_of(batch.delay.present, rows.filter_map(delay_of))
+  expect describes(batch.delay.present, rows.filter_map(delay_of))
   expect batch.delay.missing == rows.count(row => row.delay is none)
     and batch.delay.count == rows.size
 

@@ -1,4 +1,8 @@
-import covering { Answer, Capacity, Column, ColumnSummarizer, MatchCount, Summarizer, Summary }
+// What the other test files share: small inputs, measures, and ways to build and check a summary.
+
+import covering {
+  Answer, Capacity, Column, ColumnSummarizer, MatchCount, Range, Summarizer, Summary,
+}
 
 // With so few of each, generated values often repeat, gaps often tie, and space soon runs out.
 pub type Small = Int where 0 <= it <= 40
@@ -21,18 +25,32 @@ pub fn rounded_down(value: Int, divisor: Int) -> Int { value / divisor - Int(val
 
 pub fn ints(values: [Small]) -> List<Int> { values.map(value => Int(value)) }
 
-pub fn summary_of(values: [Int], capacity: Capacity) -> Summary<Int> {
-  var summarizer = Summarizer.new(capacity, difference)
-  summarizer.add_all(values)
-  summarizer.summary
-}
-
 pub fn optional_ints(values: [Small?]) -> List<Int?> {
   values.map(value => value.map(present => Int(present)))
 }
 
-pub fn column_of(values: [Int?], capacity: Capacity) -> Column<Int> {
-  var summarizer = ColumnSummarizer.new(capacity, difference)
+pub fn summary_of<T: Ordered + Owned + Copy, Gap: Ordered + Owned + Copy>(
+  values: [T],
+  capacity: Capacity,
+  take measure: fn(T, T) -> Gap = difference,
+) -> Summary<T> {
+  var summarizer = Summarizer.new(capacity, measure)
+  summarizer.add_all(values)
+  summarizer.summary
+}
+
+// Each range is given as its low end, its high end and its count.
+pub fn summary_with<T: Ordered + Owned + Copy>(ranges: [(T, T, Int)]) -> Summary<T> {
+  saved = ranges.map(((low, high, count)) => Range { low, high, count })
+  Summary.of_ranges(saved) else panic("no summary has these ranges")
+}
+
+pub fn column_of<T: Ordered + Owned + Copy, Gap: Ordered + Owned + Copy>(
+  values: [T?],
+  capacity: Capacity,
+  take measure: fn(T, T) -> Gap = difference,
+) -> Column<T> {
+  var summarizer = ColumnSummarizer.new(capacity, measure)
   summarizer.add_all(values)
   summarizer.column()
 }
@@ -58,8 +76,9 @@ pub fn sketch<T: Ordered + Owned + Copy + Shown>(summary: Summary<T>) -> Text {
   parts.join(", ")
 }
 
-// Checks a summary against the values that it was given, by rules 1 to 3 of NOTES.md.
-pub fn is_true_of<T: Ordered + Owned + Copy>(summary: Summary<T>, values: [T]) -> Bool {
+// Checks a summary against the values that it was given, by rules 1 to 3 of NOTES.md. It means
+// what the claims' `Summary.describes` does, and is written apart so that each checks the other.
+pub fn describes<T: Ordered + Owned + Copy>(summary: Summary<T>, values: [T]) -> Bool {
   ranges = summary.ranges
   values.all(value => ranges.any(range => range.low <= value <= range.high))
     and (every at in 1..ranges.size { ranges[at - 1].high < ranges[at].low })

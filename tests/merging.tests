@@ -1,5 +1,5 @@
 import covering { Capacity, Summarizer, Summary, TooManyValues }
-import ./helpers { Few, Small, difference, ints, is_true_of, nonsense, sketch, summary_of }
+import ./helpers { Few, Small, describes, difference, ints, nonsense, sketch, summary_of }
 
 fn merged(summaries: [Summary<Int>], capacity: Capacity) -> Text {
   var summarizer = Summarizer.new(capacity, difference)
@@ -38,7 +38,7 @@ test "a count that would overflow is refused, and nothing changes" {
 test "a nonsense measure doesn't spoil a merge" (values: List<Small>, capacity: Few) {
   var summarizer = Summarizer.new(capacity, nonsense)
   summarizer.merge(summary_of(ints(values), 40))
-  expect is_true_of(summarizer.summary, ints(values))
+  expect describes(summarizer.summary, ints(values))
   expect summarizer.summary.ranges.size <= capacity
 }
 

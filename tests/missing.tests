@@ -4,7 +4,7 @@ import covering {
 import covering/gaps
 import ./formulas { Formula, yes }
 import ./helpers {
-  Few, Small, all_missing, column_of, difference, is_true_of, optional_ints, sketch, summary_of,
+  Few, Small, all_missing, column_of, describes, difference, optional_ints, sketch, summary_of,
   verdict,
 }
 
@@ -114,7 +114,7 @@ test "each step keeps the column true" (steps: List<Step>, capacity: Few) {
     }
 
     column = summarizer.column()
-    expect is_true_of(column.present, optional_ints(seen).filter_map(value => value))
+    expect describes(column.present, optional_ints(seen).filter_map(value => value))
     expect column.present.ranges.size <= capacity and column.present == without_blanks.summary
     expect column.missing == seen.count(value => value is none) and column.count == seen.size
   }

@@ -3,7 +3,7 @@
 import covering { Capacity, Range, Summarizer, Summary }
 import random
 import covering/gaps
-import ./helpers { Few, Small, difference, nonsense, partly_nonsense }
+import ./helpers { Few, Small, difference, nonsense, partly_nonsense, summary_of }
 
 type Model<T: Ordered + Owned + Copy, Gap: Ordered + Owned + Copy> {
   capacity: Capacity,
@@ -72,10 +72,9 @@ fn agrees<T: Ordered + Owned + Copy, Gap: Ordered + Owned + Copy>(
         for value in values { model.add(value) }
       }
       :merge(values, their_capacity) => {
-        var other = Summarizer.new(their_capacity, measure)
-        other.add_all(values)
-        summarizer.merge(other.summary)
-        model.merge(other.summary)
+        other = summary_of(values, their_capacity, measure)
+        summarizer.merge(other)
+        model.merge(other)
       }
     }
 

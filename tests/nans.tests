@@ -1,8 +1,8 @@
 // A batch with a NaN has no true summary, so the README has programs treat each NaN as missing.
 
-import covering { Column, ColumnSummarizer, Condition, Field }
+import covering { Column, Condition, Field }
 import covering/gaps
-import ./helpers { Few }
+import ./helpers { Few, column_of }
 
 fn itself(column: Column<F64>) -> Column<F64> { column }
 
@@ -17,9 +17,7 @@ test "a search is right about a batch whose NaNs are treated as missing" (
 ) {
   // Each none stands for a NaN, so that there are plenty.
   readings = drawn.map(reading => reading else (0.0 / 0.0))
-  var summarizer = ColumnSummarizer.new(capacity, gaps.floats)
-  summarizer.add_all(readings.map(unless_nan))
-  column = summarizer.column()
+  column = column_of(readings.map(unless_nan), capacity, gaps.floats)
   expect column.count == readings.size
 
   limit = unless_nan(bound) else 2.0

@@ -4,7 +4,7 @@ import bytes { Anywhere, Bytes }
 import covering { Column, Condition, Summarizer, Summary }
 import json { Json }
 import time
-import ./helpers { Few, is_true_of }
+import ./helpers { Few, describes, summary_of }
 
 data Reading is Json, Bytes { is_indoors: Bool, levels: List<F32>, room: Text }
 
@@ -17,18 +17,18 @@ fn check_search<T: Ordered + Owned + Copy + Json + Bytes<Anywhere>>(trial: Trial
   Trial { first, second, bounds, capacity } = trial
   (ours, theirs) = (without_nans(first), without_nans(second))
   var merged = Summarizer<T, T>.new(capacity, higher)
-  merged.merge(json.decode<Summary<T>>(json.encode(summarize(ours, capacity))))
-  stored = bytes.encode(summarize(theirs, capacity))
+  merged.merge(json.decode<Summary<T>>(json.encode(summary_of(ours, capacity, higher))))
+  stored = bytes.encode(summary_of(theirs, capacity, higher))
   merged.merge(bytes.try_decode<Summary<T>>(stored) else panic("its bytes were refused"))
 
   values = ours + theirs
-  expect is_true_of(merged.summary, values)
+  expect describes(merged.summary, values)
   expect merged.summary.ranges.size <= capacity
 
   column = Column.of_ranges(merged.summary.ranges, bounds.size) else panic("not a column")
   expect json.try_decode<Column<T>>(json.encode(column)) == column
   expect bytes.try_decode<Column<T>>(bytes.encode(column)) == column
-  expect bytes.try_decode<Column<T>>(stored) == Column.of(summarize(theirs, capacity))
+  expect bytes.try_decode<Column<T>>(stored) == Column.of(summary_of(theirs, capacity, higher))
 
   places = without_nans(bounds.first_items(2)) + values.first_items(2)
   for low in places {
@@ -38,12 +38,6 @@ fn check_search<T: Ordered + Owned + Copy + Json + Bytes<Anywhere>>(trial: Trial
       expect count.at_least <= matching <= count.at_most
     }
   }
-}
-
-fn summarize<T: Ordered + Owned + Copy>(values: [T], capacity: Few) -> Summary<T> {
-  var summarizer = Summarizer<T, T>.new(capacity, higher)
-  summarizer.add_all(values)
-  summarizer.summary
 }
 
 // A measure for any type.

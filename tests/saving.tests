@@ -14,9 +14,8 @@ test "a summary is written as its ranges" {
 }
 
 test "a summary inside a record reads back, as JSON or as bytes" (floats: List<F64>) {
-  var summarizer = Summarizer.new(4, gaps.floats)
-  summarizer.add_all(floats.filter(value => not value.is_nan()))
-  footer = Footer { name: "boiler", readings: summarizer.summary }
+  summary = summary_of(floats.filter(value => not value.is_nan()), 4, gaps.floats)
+  footer = Footer { name: "boiler", readings: summary }
   expect json.decode<Footer>(json.encode(footer)) == footer
   expect bytes.try_decode<Footer>(bytes.encode(footer)) == footer
 }

@@ -1,4 +1,4 @@
-import covering { Column, ColumnSummarizer, Condition, Field, Search, TotalsDiffer }
+import covering { Column, Condition, Field, Search, TotalsDiffer }
 import covering/gaps
 import ./helpers { all_missing, column_of, summary_of, verdict }
 
@@ -20,9 +20,8 @@ fn delay(condition: Condition<Int>) -> Wanted { Field(delays, delay_of).matching
 fn region(name: Text) -> Wanted { Field(regions, region_of).matching(Condition.equal_to(name)) }
 
 fn Batch.new(status: Column<Int>, delay: Column<Int>) -> Batch {
-  var region = ColumnSummarizer.new(2, gaps.texts)
-  region.add_all(["eu", "eu", "eu", "eu", "eu", "us"])
-  Batch { status, delay, region: region.column() }
+  regions: List<Text?> = ["eu", "eu", "eu", "eu", "eu", "us"]
+  Batch { status, delay, region: column_of(regions, 2, gaps.texts) }
 }
 
 fn sample() -> Batch {

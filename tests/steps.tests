@@ -1,7 +1,7 @@
 // Runs any mix of adds and merges, and checks the rules after each.
 
 import covering { Summarizer, Summary }
-import ./helpers { Few, Small, difference, ints, is_true_of, summary_of }
+import ./helpers { Few, Small, describes, difference, ints, summary_of }
 
 type Step = add(Small) | merge(List<Small>, Few)
 
@@ -37,7 +37,7 @@ test "each step keeps the summary true, and the widest gaps open" (
       }
     }
 
-    expect is_true_of(summarizer.summary, seen)
+    expect describes(summarizer.summary, seen)
 
     (offered, kept) = (gaps_of(sources), gaps_of([summarizer.summary]))
     expect kept.size == min(offered.size, capacity - 1)

@@ -6,7 +6,7 @@ import codec
 import covering { Column, Condition, Range, Summarizer, Summary }
 import json { Json }
 import covering/gaps
-import ./helpers { Few }
+import ./helpers { Few, summary_of }
 
 // Ranges, and how they were stored. The bytes are in hex.
 type Sample<T: Ordered + Owned + Copy> { ranges: List<Range<T>>, hex: Text, json: Text }
@@ -89,9 +89,7 @@ fn reads_back<T: Ordered + Owned + Copy + Json + Bytes<Anywhere>, Gap: Ordered +
   capacity: Few,
   take measure: fn(T, T) -> Gap,
 ) -> Bool {
-  var summarizer = Summarizer.new(capacity, measure)
-  summarizer.add_all(values)
-  summary = summarizer.summary
+  summary = summary_of(values, capacity, measure)
   bytes.try_decode<Summary<T>>(bytes.encode(summary)) == summary
     and json.try_decode<Summary<T>>(json.encode(summary)) == summary
 }

@@ -3,9 +3,9 @@
 
 import bytes
 import codec
-import covering { Column, ColumnSummarizer, Condition, Range, Summary }
+import covering { Column, Condition, Range, Summary }
 import json
-import ./helpers { Expiry, Few, Small, verdict }
+import ./helpers { Expiry, Few, Small, column_of, verdict }
 
 const no_end = Expiry { is_never: true, day: 0 }
 
@@ -71,9 +71,7 @@ test "each kind reads back, and JSON also reads as the other kind" (
   rows: List<Row>,
   capacity: Few,
 ) {
-  var summarizer = ColumnSummarizer.new(capacity, days)
-  summarizer.add_all(rows.map(row => row.expiry()))
-  column = summarizer.column()
+  column = column_of(rows.map(row => row.expiry()), capacity, days)
   summary = column.present
 
   expect bytes.try_decode<Summary<Expiry>>(bytes.encode(summary)) == summary
