@@ -2,15 +2,11 @@ import covering { Condition, NonPositiveDivisor, Summarizer, Summary, divide_sum
 import json
 import covering/gaps
 import ./helpers {
-  Few, Small, describes, difference, rounded_down, sketch, summary_of, summary_with, verdict,
+  Few, Small, asked, describes, difference, rounded_down, sketch, summary_of, summary_with,
 }
 
 fn millis() -> Summary<Int> {
   summary_with([(1200, 4800, 5), (9000, 9000, 1), (61_000, 75_999, 3)])
-}
-
-fn asked(summary: Summary<Int>, condition: Condition<Int>) -> Text {
-  verdict(summary.ask(condition), summary.count_matches(condition))
 }
 
 test "a divided summary answers in the new unit, and the original is unchanged" {

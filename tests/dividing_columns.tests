@@ -1,41 +1,29 @@
 import bytes
-import covering { Column, ColumnSummarizer, Condition, Field, NonPositiveDivisor, divide_column }
+import covering { Column, ColumnSummarizer, Condition, NonPositiveDivisor, divide_column }
 import json
 import ./formulas { Formula, yes }
 import ./helpers {
-  Few, Small, all_missing, column_of, describes, difference, rounded_down, sketch, verdict,
+  Few, Small, all_missing, asked, column_of, delays, describes, difference, rounded_down, sketch,
 }
-
-data Row { status: Small?, delay: Int? }
-data Batch { status: Column<Int>, delay: Column<Int> }
-
-fn statuses(batch: Batch) -> Column<Int> { batch.status }
-fn status_of(row: Row) -> Int? { row.status.map(status => Int(status)) }
-
-fn delays(batch: Batch) -> Column<Int> { batch.delay }
-fn delay_of(row: Row) -> Int? { row.delay }
-
-fn old_delays() -> Column<Int> { column_of([10, 12, 14, 900, none, none], 2) }
+import ./requests { Batch, Request, delay, delay_of, status, status_of, statuses }
 
 test "a divided column keeps its missing values, and can be searched beside another" {
-  delay = divide_column(old_delays(), 10)
-  expect (sketch(delay.present), delay.missing, delay.count) == ("1 x3, 90 x1", 2, 6)
+  divided = divide_column(delays(), 10)
+  expect (sketch(divided.present), divided.missing, divided.count) == ("1 x3, 90 x1", 2, 6)
 
-  batch = Batch { status: column_of([200, 200, 200, 500, 500, 503], 2), delay }
-  failed = Field(statuses, status_of).matching(Condition.at_least(500))
-  search = failed.and(Field(delays, delay_of).matching(Condition.below(100)))
-  expect verdict(search.ask(batch), search.count_matches(batch)) == "some_match, 1 to 3"
+  search = status(Condition.at_least(500)).and(delay(Condition.below(100)))
+  expect asked(search, Batch(statuses(), divided)) == "some_match, 1 to 3"
 }
 
 test "dividing by 1 gives an equal column, and so does dividing only missing values" {
-  expect divide_column(old_delays(), 1) == old_delays()
+  expect divide_column(delays(), 1) == delays()
 
   blanks = all_missing(each(0, 3, Int.max_value()))
   expect divide_column(blanks, 1000) == blanks
 }
 
 test "a divisor under 1 is refused, even if no value is present" {
-  column = each(old_delays(), all_missing(3), all_missing(0))
+  column = each(delays(), all_missing(3), all_missing(0))
   expect divide_column(column, each(0, -1000)) fails NonPositiveDivisor {}
 }
 
@@ -61,20 +49,24 @@ test "a search of a converted batch is never wrong about its divided rows" (
   on_status: Formula,
   on_delay: Formula,
 ) {
-  old_rows = stored.map(((status, delay)) => Row { status, delay: delay.map(value => Int(value)) })
-  batch = Batch {
-    status: column_of(old_rows.map(status_of), capacity),
-    delay: divide_column(column_of(old_rows.map(delay_of), capacity), divisor),
-  }
+  old_rows = stored.map(pair => {
+    Request { status: pair.0.map(value => Int(value)), delay: pair.1.map(value => Int(value)) }
+  })
 
-  rows =
-    old_rows.map(row => Row { ..row, delay: row.delay.map(value => rounded_down(value, divisor)) })
+  batch = Batch(
+    column_of(old_rows.map(status_of), capacity),
+    divide_column(column_of(old_rows.map(delay_of), capacity), divisor),
+  )
+
+  rows = old_rows.map(row => {
+    Request { ..row, delay: row.delay.map(value => rounded_down(value, divisor)) }
+  })
+
   expect describes(batch.delay.present, rows.filter_map(delay_of))
   expect batch.delay.missing == rows.count(row => row.delay is none)
     and batch.delay.count == rows.size
 
-  status = Field(statuses, status_of).matching(on_status.condition())
-  search = status.and(Field(delays, delay_of).matching(on_delay.condition()))
+  search = status(on_status.condition()).and(delay(on_delay.condition()))
   matching = rows.count(row => {
     on_status.truth(row.status.map(value => F64(value))) == yes
       and on_delay.truth(row.delay.map(value => F64(value))) == yes

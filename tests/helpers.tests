@@ -1,8 +1,13 @@
 // What the other test files share: small inputs, measures, and ways to build and check a summary.
 
 import covering {
-  Answer, Capacity, Column, ColumnSummarizer, MatchCount, Range, Summarizer, Summary,
+  Answer, Capacity, ColumnSummarizer, Condition, MatchCount, Range, Summarizer, TotalsDiffer,
 }
+
+// The lines for Askable can't name these by their aliases in covering.stet.
+import /src/columns { Column }
+import /src/searches { Search }
+import /src/summaries { Summary }
 
 // With so few of each, generated values often repeat, gaps often tie, and space soon runs out.
 pub type Small = Int where 0 <= it <= 40
@@ -61,9 +66,34 @@ pub fn all_missing(count: Int) -> Column<Int> {
   summarizer.column()
 }
 
+// It has 10 to 14 (3), 900 (1) and two missing values.
+pub fn delays() -> Column<Int> { column_of([10, 12, 14, 900, none, none], 2) }
+
 // Writes an answer and its bounds, as in "some_match, 2 to 3".
-pub fn verdict(answer: Answer, count: MatchCount) -> Text {
+pub fn asked<About, S: Askable<About>>(subject: S, about: About) -> Text {
+  (answer, count) = subject.reply(about)
   "{answer}, {count.at_least} to {count.at_most}"
+}
+
+// A summary or a column is asked about a condition, and a search about a batch.
+pub trait Askable<About> {
+  reply(self, about: About) -> (Answer, MatchCount) fails TotalsDiffer
+}
+
+pub Summary<T: Ordered + Owned + Copy> is Askable<Condition<T>> {
+  fn reply(self, about: Condition<T>) -> (Answer, MatchCount) {
+    (@ask(about), @count_matches(about))
+  }
+}
+
+pub Column<T: Ordered + Owned + Copy> is Askable<Condition<T>> {
+  fn reply(self, about: Condition<T>) -> (Answer, MatchCount) {
+    (@ask(about), @count_matches(about))
+  }
+}
+
+pub Search<Batch, Row> is Askable<Batch> {
+  fn reply(self, about: Batch) -> (Answer, MatchCount) { (@ask(about), @count_matches(about)) }
 }
 
 // Writes the ranges as in "1..5 x3, 9 x1".

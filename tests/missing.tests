@@ -4,14 +4,8 @@ import covering {
 import covering/gaps
 import ./formulas { Formula, yes }
 import ./helpers {
-  Few, Small, all_missing, column_of, describes, difference, optional_ints, sketch, summary_of,
-  verdict,
-}
-
-fn delays() -> Column<Int> { column_of([10, 12, 14, 900, none, none], 2) }
-
-fn asked(column: Column<Int>, condition: Condition<Int>) -> Text {
-  verdict(column.ask(condition), column.count_matches(condition))
+  Few, Small, all_missing, asked, column_of, delays, describes, difference, optional_ints, sketch,
+  summary_of,
 }
 
 test "missing values are counted in the total, and use no range" {

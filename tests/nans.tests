@@ -1,4 +1,5 @@
-// A batch with a NaN has no true summary, so the README has programs treat each NaN as missing.
+// Searches of rows that hold a NaN. Their batch has no true summary, so the README has programs
+// treat each NaN as missing.
 
 import covering { Column, Condition, Field }
 import covering/gaps
@@ -35,4 +36,12 @@ test "a search is right about a batch whose NaNs are treated as missing" (
   expect bounds.at_least <= matching <= bounds.at_most
   expect search.ask(column) != :no_match or matching == 0
   expect search.ask(column) != :all_match or matching == readings.size
+}
+
+fn as_it_is(reading: F64) -> F64? { reading }
+
+test "every condition on a row's NaN is unknown" {
+  condition = each(Condition.below(1.0), Condition<F64>.missing(), Condition<F64>.anything())
+  search = Field(itself, as_it_is).matching(condition)
+  expect not search.matches(0.0 / 0.0) and not search.not().matches(0.0 / 0.0)
 }

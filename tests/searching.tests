@@ -1,51 +1,21 @@
-import covering { Column, Condition, Field, Search, TotalsDiffer }
-import covering/gaps
-import ./helpers { all_missing, column_of, summary_of, verdict }
-
-data Request { status: Int = 200, delay: Int? = none, region: Text = "eu" }
-data Batch { status: Column<Int>, delay: Column<Int>, region: Column<Text> }
-
-fn statuses(batch: Batch) -> Column<Int> { batch.status }
-fn delays(batch: Batch) -> Column<Int> { batch.delay }
-fn regions(batch: Batch) -> Column<Text> { batch.region }
-
-fn status_of(request: Request) -> Int? { request.status }
-fn delay_of(request: Request) -> Int? { request.delay }
-fn region_of(request: Request) -> Text? { request.region }
-
-type Wanted = Search<Batch, Request>
-
-fn status(condition: Condition<Int>) -> Wanted { Field(statuses, status_of).matching(condition) }
-fn delay(condition: Condition<Int>) -> Wanted { Field(delays, delay_of).matching(condition) }
-fn region(name: Text) -> Wanted { Field(regions, region_of).matching(Condition.equal_to(name)) }
-
-fn Batch.new(status: Column<Int>, delay: Column<Int>) -> Batch {
-  regions: List<Text?> = ["eu", "eu", "eu", "eu", "eu", "us"]
-  Batch { status, delay, region: column_of(regions, 2, gaps.texts) }
-}
-
-fn sample() -> Batch {
-  Batch(column_of([200, 200, 200, 500, 500, 503], 2), column_of([10, 12, 14, 900, none, none], 2))
-}
-
-fn asked(search: Wanted, batch: Batch = sample()) -> Text {
-  verdict(search.ask(batch), search.count_matches(batch))
-}
+import covering { Column, Condition, TotalsDiffer }
+import ./helpers { all_missing, asked, delays, summary_of }
+import ./requests { Batch, Request, delay, region, sample, status, statuses }
 
 test "the bounds allow for any way that the columns line up" {
   failed = status(Condition.at_least(500))
-  expect asked(failed.and(region("eu"))) == "some_match, 2 to 3"
-  expect asked(status(Condition.equal_to(404)).and(region("eu"))) == "no_match, 0 to 0"
-  expect asked(status(Condition.equal_to(200)).and(delay(Condition.equal_to(900))))
+  expect asked(failed.and(region("eu")), sample()) == "some_match, 2 to 3"
+  expect asked(status(Condition.equal_to(404)).and(region("eu")), sample()) == "no_match, 0 to 0"
+  expect asked(status(Condition.equal_to(200)).and(delay(Condition.equal_to(900))), sample())
     == "cannot_tell, 0 to 1"
-  expect asked(failed.or(delay(Condition.below(1000)))) == "cannot_tell, 4 to 6"
+  expect asked(failed.or(delay(Condition.below(1000))), sample()) == "cannot_tell, 4 to 6"
 }
 
 test "not only matches the rows that are false, and not those that are unknown" {
   quick = delay(Condition.below(1000))
-  expect asked(status(Condition.below(600)).and(quick).not()) == "no_match, 0 to 0"
-  expect asked(status(Condition.equal_to(404)).and(quick).not()) == "all_match, 6 to 6"
-  expect asked(region("us").or(delay(Condition.above(100))).not()) == "some_match, 2 to 3"
+  expect asked(status(Condition.below(600)).and(quick).not(), sample()) == "no_match, 0 to 0"
+  expect asked(status(Condition.equal_to(404)).and(quick).not(), sample()) == "all_match, 6 to 6"
+  expect asked(region("us").or(delay(Condition.above(100))).not(), sample()) == "some_match, 2 to 3"
 }
 
 test "a single row is tested by the same logic" {
@@ -58,16 +28,13 @@ test "a single row is tested by the same logic" {
 }
 
 test "columns whose totals differ are refused, even if one part would settle the search" {
-  batch = Batch(sample().status, all_missing(3))
+  batch = Batch(statuses(), all_missing(3))
   (not_found, blank) = (status(Condition.equal_to(404)), delay(Condition.missing()))
   search =
     each(not_found.and(blank), blank.or(not_found), not_found.and(region("eu").or(blank.not())))
   expect search.ask(batch) fails TotalsDiffer { larger: 6, smaller: 3 }
   expect search.count_matches(batch) fails TotalsDiffer { larger: 6, smaller: 3 }
-  expect search.ask(Batch(sample().status, all_missing(0))) fails TotalsDiffer {
-    larger: 6,
-    smaller: 0,
-  }
+  expect search.ask(Batch(statuses(), all_missing(0))) fails TotalsDiffer { larger: 6, smaller: 0 }
 }
 
 test "a batch of no rows answers none" {
@@ -86,14 +53,14 @@ test "the largest totals don't overflow" {
 }
 
 test "a summary serves as a column" {
-  batch = Batch(Column.of(summary_of([200, 200, 200, 500, 500, 503], 2)), sample().delay)
+  batch = Batch(Column.of(summary_of([200, 200, 200, 500, 500, 503], 2)), delays())
   expect asked(status(Condition.at_least(500)).and(region("eu")), batch) == "some_match, 2 to 3"
 }
 
 test "a column that appears twice gets looser bounds than it does under one condition" {
   (low, high) = (Condition.below(500), Condition.at_least(500))
-  expect asked(status(low).and(status(high))) == "cannot_tell, 0 to 3"
-  expect asked(status(low.and(high))) == "no_match, 0 to 0"
+  expect asked(status(low).and(status(high)), sample()) == "cannot_tell, 0 to 3"
+  expect asked(status(low.and(high)), sample()) == "no_match, 0 to 0"
 }
 
 test "a search can be nested to any depth, on either side" {
@@ -106,14 +73,5 @@ test "a search can be nested to any depth, on either side" {
 
   expect search.matches(Request { delay: 900 }) and not search.matches(Request { delay: 10 })
   expect not search.matches(Request {}) and not search.not().matches(Request {})
-  expect asked(search) == "cannot_tell, 0 to 3"
-}
-
-fn itself(column: Column<F64>) -> Column<F64> { column }
-fn reading(value: F64) -> F64? { value }
-
-test "every condition on a row's NaN is unknown" {
-  condition = each(Condition.below(1.0), Condition<F64>.missing(), Condition<F64>.anything())
-  search = Field(itself, reading).matching(condition)
-  expect not search.matches(0.0 / 0.0) and not search.not().matches(0.0 / 0.0)
+  expect asked(search, sample()) == "cannot_tell, 0 to 3"
 }

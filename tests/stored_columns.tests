@@ -3,10 +3,8 @@ import codec
 import covering { Column, ColumnSummarizer, Condition, Range, Summary }
 import json { Json }
 import ./helpers {
-  Few, Small, all_missing, column_of, difference, optional_ints, sketch, summary_of,
+  Few, Small, all_missing, column_of, delays, difference, optional_ints, sketch, summary_of,
 }
-
-fn delays() -> Column<Int> { column_of([10, 12, 14, 900, none, none], 2) }
 
 // Every later version has to read these. In bytes, e0 is an end that isn't there.
 const delays_json = `[{"low":10,"high":14,"count":3},{"low":900,"high":900,"count":1},{"count":2}]`

@@ -5,7 +5,7 @@ import bytes
 import codec
 import covering { Column, Condition, Range, Summary }
 import json
-import ./helpers { Expiry, Few, Small, column_of, verdict }
+import ./helpers { Expiry, Few, Small, asked, column_of }
 
 const no_end = Expiry { is_never: true, day: 0 }
 
@@ -14,11 +14,6 @@ fn on_day(day: Int) -> Expiry { Expiry { is_never: false, day } }
 fn point(expiry: Expiry, count: Int) -> Range<Expiry> { Range { low: expiry, high: expiry, count } }
 
 fn from_hex(hex: Str) -> List<u8> { codec.from_hex(hex) else panic("not hex") }
-
-fn ask_for_never(column: Column<Expiry>) -> Text {
-  condition = Condition.equal_to(no_end)
-  verdict(column.ask(condition), column.count_matches(condition))
-}
 
 // This is a summary of three nevers, and also a column of three missing values.
 const three_hex = "a103d025208445e4e0e003"
@@ -30,7 +25,7 @@ test "a summary's bytes are read as a summary, which then makes a column" {
 
   column = Column.of(summary)
   expect column.present.ranges == [point(no_end, 3)] and column.missing == 0
-  expect ask_for_never(column) == "all_match, 3 to 3"
+  expect asked(column, Condition.equal_to(no_end)) == "all_match, 3 to 3"
 }
 
 test "the same bytes are a column of missing values" {
@@ -44,7 +39,7 @@ test "a stored column tells never from a missing value" {
   text = `[{"low":5,"high":5,"count":1},{"low":null,"high":null,"count":1},{"count":1}]`
   column = bytes.try_decode<Column<Expiry>>(from_hex(hex)) else panic("it was refused")
   expect column.present.ranges == [point(on_day(5), 1), point(no_end, 1)] and column.missing == 1
-  expect ask_for_never(column) == "some_match, 1 to 1"
+  expect asked(column, Condition.equal_to(no_end)) == "some_match, 1 to 1"
 
   expect json.decode<Column<Expiry>>(text) == column
   expect bytes.encode(column) == from_hex(hex) and json.encode(column) == text
