@@ -20,7 +20,7 @@ test "of equal gaps, one beside the new value closes first, and then the lowest"
   expect sketch(summary_of([0, 10, 20, 99], 3)) == "0..10 x2, 20 x1, 99 x1"
 }
 
-test "one range is the minimum and the maximum" {
+test "with a capacity of 1, the range is the minimum and the maximum" {
   expect sketch(summary_of([5, -3, 9, 0], 1)) == "-3..9 x4"
 }
 
@@ -42,7 +42,7 @@ test "a gap that measures as NaN is the last to close" {
   expect sketch(smaller.summary) == "-1 x1, 10..1000 x3"
 }
 
-test "so is one whose width has a NaN inside it" {
+test "a gap whose width has a NaN inside it is the last to close" {
   expect partly_nonsense(0, 1).1.is_nan()
   summary = summary_of([1, 2, 4, 0], 2, partly_nonsense)
   expect sketch(summary) == "0 x1, 1..4 x3"
@@ -58,7 +58,7 @@ test "a NaN is refused, along with the rest of its batch" {
 
 fn first_difference(low: (Int, F64), high: (Int, F64)) -> Int { high.0 - low.0 }
 
-test "so is a value that contains a NaN" {
+test "a value that contains a NaN is refused" {
   var summarizer = Summarizer.new(3, first_difference)
   expect summarizer.add((1, 0.0 / 0.0)) fails Unordered {}
 }
@@ -69,7 +69,10 @@ test "a summary describes its values" (values: List<Small>, capacity: Few) {
   expect summary.ranges.size == min(capacity, Set.of(ints(values)).size)
 }
 
-test "it does so even if the measure is nonsense, or NaN" (values: List<Small>, capacity: Few) {
+test "a summary describes its values even if the measure is nonsense, or NaN" (
+  values: List<Small>,
+  capacity: Few,
+) {
   summary = summary_of(ints(values), capacity, nonsense)
   expect describes(summary, ints(values))
   expect summary.ranges.size <= capacity

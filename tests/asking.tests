@@ -33,7 +33,7 @@ test "a combination is judged as a whole" {
   expect sample().ask(Condition.below(12).or(Condition.at_least(12))) == :all_match
 }
 
-test "it isn't some if it might be all" {
+test "the answer isn't some if it might be all" {
   condition = Condition.equal_to(13).not()
   expect sample().ask(condition) == :cannot_tell
   expect sample().count_matches(condition) == MatchCount { at_least: 5, at_most: 7 }

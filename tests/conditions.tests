@@ -20,7 +20,7 @@ test "a NaN can't be a bound, and matches nothing" {
   expect not Condition.below(1.0).matches(nan) and not Condition.at_least(1.0).matches(nan)
 }
 
-test "nor does a value with a NaN inside it, though it's above the bound" {
+test "a value with a NaN inside it matches nothing, though it's above the bound" {
   bound = (0, 0.0)
   value = (1, 0.0 / 0.0)
   expect value > bound
@@ -53,7 +53,7 @@ test "a comparison with a missing value is unknown, and so is its opposite" {
   expect comparison.and(Condition.present()).not().matches_optional(none)
 }
 
-test "an empty list isn't a comparison" {
+test "a condition made from an empty list is true or false on a missing value" {
   expect Condition<Int>.one_of([]).not().matches_optional(none)
   expect Condition<Int>.any_of([]).not().matches_optional(none)
   expect Condition<Int>.all_of([]).matches_optional(none)

@@ -20,7 +20,7 @@ test "a divided summary answers in the new unit, and the original is unchanged" 
   expect sketch(original) == "1200..4800 x5, 9000 x1, 61000..75999 x3"
 }
 
-test "ends round down below zero too, and a range can become a point" {
+test "divided ends round down below zero too, and a range can become a point" {
   divided = divide_summary(summary_with([(-2500, -1, 4), (3000, 3999, 3)]), 1000)
   expect sketch(divided) == "-3..-1 x4, 3 x3"
   expect asked(divided, Condition.equal_to(0)) == "no_match, 0 to 0"
@@ -55,7 +55,7 @@ test "the extreme values can be divided, even by the largest divisor" {
   expect sketch(divide_summary(extremes, most)) == "-2 x1, 1 x1"
 }
 
-test "ranges that come to share an end become one" {
+test "divided ranges that come to share an end become one" {
   pair = summary_with([(1200, 4800, 5), (4900, 7000, 3)])
   expect sketch(divide_summary(pair, 1000)) == "1..7 x8"
   expect sketch(divide_summary(summary_of([4100, 4200, 4300], 3), 1000)) == "4 x3"
@@ -64,12 +64,12 @@ test "ranges that come to share an end become one" {
   expect sketch(divide_summary(chain, 10)) == "-2..2 x8, 5 x1"
 }
 
-test "ranges that only become neighbors stay apart" {
+test "divided ranges that only become neighbors stay apart" {
   divided = divide_summary(summary_with([(1200, 4999, 5), (5000, 7000, 3)]), 1000)
   expect sketch(divided) == "1..4 x5, 5..7 x3"
 }
 
-test "joined counts can add up to the largest total" {
+test "counts that dividing joins can add up to the largest total" {
   most = Int.max_value()
   fullest = summary_with([(1, 1, most - 1), (2, 2, 1)])
   expect sketch(divide_summary(fullest, 10)) == "0 x{most}"
@@ -101,6 +101,10 @@ test "a divided summary is true of the divided values, and keeps every gap that'
 
 type Divisor = Int where it >= 1
 
-test "it is for any Ints" (values: List<Int>, capacity: Few, divisor: Divisor) {
+test "a divided summary is true of any Ints, with any divisor" (
+  values: List<Int>,
+  capacity: Few,
+  divisor: Divisor,
+) {
   expect divides_truly(values, capacity, divisor)
 }

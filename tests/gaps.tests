@@ -34,13 +34,13 @@ test "any Ints can be summarized" (values: List<Int>) {
   expect describes(summary, values)
 }
 
-test "so can any floats but NaN" (floats: List<F64>) {
+test "any floats but NaN can be summarized" (floats: List<F64>) {
   values = floats.filter(value => not value.is_nan())
   summary = summary_of(values, 3, gaps.floats)
   expect describes(summary, values)
 }
 
-test "so can any texts" (values: List<Text>) {
+test "any texts can be summarized" (values: List<Text>) {
   summary = summary_of(values, 3, gaps.texts)
   expect describes(summary, values)
 }

@@ -7,11 +7,11 @@ fn merged(summaries: [Summary<Int>], capacity: Capacity) -> Text {
   sketch(summarizer.summary)
 }
 
-test "ranges that are apart stay apart while there's room" {
+test "merged ranges that are apart stay apart while there's room" {
   expect merged([summary_of([1, 9], 2), summary_of([4, 6], 1)], 3) == "1 x1, 4..6 x2, 9 x1"
 }
 
-test "ranges that overlap, touch or nest become one" {
+test "merged ranges that overlap, touch or nest become one" {
   expect merged([summary_of([1, 5], 1), summary_of([3, 8], 1)], 4) == "1..8 x4"
   expect merged([summary_of([1, 5], 1), summary_of([5, 8], 1)], 4) == "1..8 x4"
   expect merged([summary_of([2, 4, 6], 3), summary_of([1, 8], 1)], 4) == "1..8 x5"

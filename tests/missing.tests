@@ -22,7 +22,7 @@ test "a missing value keeps a comparison from matching every row" {
   expect asked(delays(), Condition.equal_to(12)) == "cannot_tell, 0 to 1"
 }
 
-test "a column that a batch never had" {
+test "in a column that a batch never had, every row answers as a missing value does" {
   column = all_missing(3)
   expect column.present.ranges.is_empty() and column.count == 3
 

@@ -98,31 +98,40 @@ fn converted<From: Owned + Copy, T: Ordered + Owned + Copy>(
   })
 }
 
-test "the same gaps close when many tie" (steps: List<Step<Small>>, capacity: Few) {
+test "a summarizer agrees with the model when many tie" (steps: List<Step<Small>>, capacity: Few) {
   expect agrees(converted(steps, value => Int(value)), capacity, difference)
 }
 
-test "they do so if the measure is nonsense, or NaN" (steps: List<Step<Small>>, capacity: Few) {
+test "a summarizer agrees with the model if the measure is nonsense, or NaN" (
+  steps: List<Step<Small>>,
+  capacity: Few,
+) {
   expect agrees(converted(steps, value => Int(value)), capacity, nonsense)
 }
 
-test "they do so if a width has a NaN inside it" (steps: List<Step<Small>>, capacity: Few) {
+test "a summarizer agrees with the model if a width has a NaN inside it" (
+  steps: List<Step<Small>>,
+  capacity: Few,
+) {
   expect agrees(converted(steps, value => Int(value)), capacity, partly_nonsense)
 }
 
-test "they do so for any Ints" (steps: List<Step<Int>>, capacity: Few) {
+test "a summarizer agrees with the model for any Ints" (steps: List<Step<Int>>, capacity: Few) {
   expect agrees(steps, capacity, gaps.ints)
 }
 
-test "they do so for any floats" (steps: List<Step<F64>>, capacity: Few) {
+test "a summarizer agrees with the model for any floats" (steps: List<Step<F64>>, capacity: Few) {
   expect agrees(converted(steps, value => value), capacity, gaps.floats)
 }
 
-test "they do so for any moments" (steps: List<Step<Moment>>, capacity: Few) {
+test "a summarizer agrees with the model for any moments" (
+  steps: List<Step<Moment>>,
+  capacity: Few,
+) {
   expect agrees(steps, capacity, gaps.moments)
 }
 
-test "they do so for any texts" (steps: List<Step<Text>>, capacity: Few) {
+test "a summarizer agrees with the model for any texts" (steps: List<Step<Text>>, capacity: Few) {
   expect agrees(steps, capacity, gaps.texts)
 }
 
@@ -140,7 +149,7 @@ fn Shape.value(self, at: Int, edit rng: random.Rng) -> Int {
 }
 
 // Generated lists are short, and a sort may treat ties differently in a long one.
-test "they do so in long streams, with hundreds of ranges" {
+test "a summarizer agrees with the model in long streams, with hundreds of ranges" {
   (shape, capacity) = (each(Shape.all), each(7, 64, 300))
   var rng = random.new(1), steps = List<Step<Int>>()
   for round in 0..3 {

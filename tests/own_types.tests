@@ -53,8 +53,8 @@ fn without_nans<T: Ordered + Owned + Copy>(values: [T]) -> List<T> {
 
 test "a search finds every record" (trial: Trial<Reading>) { check_search(trial) }
 
-test "and every key of bytes" (trial: Trial<List<u8>>) { check_search(trial) }
+test "a search finds every key of bytes" (trial: Trial<List<u8>>) { check_search(trial) }
 
-test "and every number too wide for an Int" (trial: Trial<i128>) { check_search(trial) }
+test "a search finds every number too wide for an Int" (trial: Trial<i128>) { check_search(trial) }
 
-test "and every date" (trial: Trial<time.Date>) { check_search(trial) }
+test "a search finds every date" (trial: Trial<time.Date>) { check_search(trial) }

@@ -11,14 +11,14 @@ test "the bounds allow for any way that the columns line up" {
   expect asked(failed.or(delay(Condition.below(1000))), sample()) == "cannot_tell, 4 to 6"
 }
 
-test "not only matches the rows that are false, and not those that are unknown" {
+test "a negated search matches the rows that are false, and not those that are unknown" {
   quick = delay(Condition.below(1000))
   expect asked(status(Condition.below(600)).and(quick).not(), sample()) == "no_match, 0 to 0"
   expect asked(status(Condition.equal_to(404)).and(quick).not(), sample()) == "all_match, 6 to 6"
   expect asked(region("us").or(delay(Condition.above(100))).not(), sample()) == "some_match, 2 to 3"
 }
 
-test "a single row is tested by the same logic" {
+test "a search tests a single row by SQL's logic" {
   request = Request { status: 200, delay: none }
   slow = delay(Condition.above(100))
   expect status(Condition.equal_to(500)).and(slow).not().matches(request)
