@@ -8,11 +8,6 @@ data Footer { name: Text, readings: Summary<F64> }
 
 Footer is Json, Bytes
 
-test "a summary is written as its ranges" {
-  expect json.encode(summary_of([1, 2, 3, 50], 2))
-    == `[{"low":1,"high":3,"count":3},{"low":50,"high":50,"count":1}]`
-}
-
 test "a summary inside a record reads back, as JSON or as bytes" (floats: List<F64>) {
   summary = summary_of(floats.filter(value => not value.is_nan()), 4, gaps.floats)
   footer = Footer { name: "boiler", readings: summary }

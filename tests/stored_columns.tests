@@ -1,25 +1,11 @@
 import bytes { Bytes }
-import codec
 import covering { Column, ColumnSummarizer, Condition, Range, Summary }
 import json { Json }
 import ./helpers {
   Few, Small, all_missing, column_of, delays, difference, optional_ints, sketch, summary_of,
 }
-
-// Every later version has to read these. In bytes, e0 is an end that isn't there.
-const delays_json = `[{"low":10,"high":14,"count":3},{"low":900,"high":900,"count":1},{"count":2}]`
-const delays_hex = "a3 03 d025 2084 45e4  0a 0e 03  198403 198403 01  e0 e0 02"
-
-fn delays_bytes() -> List<u8> {
-  codec.from_hex(delays_hex.replace(" ", "")) else panic("not hex")
-}
-
-test "a stored column is read, and a new one is written the same way" {
-  expect json.try_decode<Column<Int>>(delays_json) == delays()
-  expect bytes.try_decode<Column<Int>>(delays_bytes()) == delays()
-  expect json.encode(delays()) == delays_json
-  expect bytes.encode(delays()) == delays_bytes()
-}
+import ./storage/formats { from_hex }
+import ./storage/samples { column_sample }
 
 type Format = as_json | as_bytes | of_its_own
 
@@ -67,8 +53,8 @@ test "so is one inside a program's own record" {
 }
 
 test "a column with missing values isn't read as a summary, which would drop them" {
-  expect json.try_decode<Summary<Int>>(delays_json) is none
-  expect bytes.try_decode<Summary<Int>>(delays_bytes()) is none
+  expect json.try_decode<Summary<Int>>(column_sample().json) is none
+  expect bytes.try_decode<Summary<Int>>(from_hex(column_sample().hex)) is none
 }
 
 test "what no column could have is refused" {
@@ -150,24 +136,4 @@ test "a saved column's values are upgraded, and keep their versions" {
   upgraded = till_json(`{"stet_version":2,"cents":300}`)
   saved = each(till_json(`{"dollars":3}`), upgraded)
   expect json.encode(json.decode_saved<Till>(saved)) == upgraded
-}
-
-fn read(stored: [u8], is_json: Bool) -> Column<Int>? {
-  if is_json { json.try_decode(try stored.utf8()) } else { bytes.try_decode(stored) }
-}
-
-test "a column that's cut short is refused, and one with a wrong byte is refused or still adds up" {
-  is_json = each(false, true)
-  stored = if is_json { copy delays_json.bytes } else { delays_bytes() }
-  for at in 0..stored.size {
-    expect read(stored[..at], is_json) is none
-
-    var damaged = copy stored
-    for byte in 0..256 {
-      damaged[at] = u8(byte)
-      column = read(damaged, is_json) else continue
-      expect column.missing >= 0
-      expect column.present.ranges.sum(range => range.count) + column.missing == column.count
-    }
-  }
 }

@@ -2,18 +2,16 @@
 // and their JSON doesn't.
 
 import bytes
-import codec
 import covering { Column, Condition, Range, Summary }
 import json
 import ./helpers { Expiry, Few, Small, asked, column_of }
+import ./storage/formats { from_hex }
 
 const no_end = Expiry { is_never: true, day: 0 }
 
 fn on_day(day: Int) -> Expiry { Expiry { is_never: false, day } }
 
 fn point(expiry: Expiry, count: Int) -> Range<Expiry> { Range { low: expiry, high: expiry, count } }
-
-fn from_hex(hex: Str) -> List<u8> { codec.from_hex(hex) else panic("not hex") }
 
 // This is a summary of three nevers, and also a column of three missing values.
 const three_hex = "a103d025208445e4e0e003"
