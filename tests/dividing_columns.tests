@@ -1,11 +1,10 @@
-import bytes
-import covering { Column, ColumnSummarizer, Condition, NonPositiveDivisor, divide_column }
-import json
+import covering { ColumnSummarizer, Condition, NonPositiveDivisor, divide_column }
 import ./formulas { Formula, yes }
 import ./helpers {
   Few, Small, all_missing, asked, column_of, delays, describes, difference, rounded_down, sketch,
 }
 import ./requests { Batch, Request, delay, delay_of, status, status_of, statuses }
+import ./storage/formats { check_reads_back }
 
 test "a divided column keeps its missing values, and can be searched beside another" {
   divided = divide_column(delays(), 10)
@@ -29,8 +28,7 @@ test "a divisor under 1 is refused, even if no value is present" {
 
 test "a column whose ranges were joined can be stored and merged" {
   divided = divide_column(column_of([1200, 4800, 4900, 9000, none], 4), 1000)
-  expect json.try_decode<Column<Int>>(json.encode(divided)) == divided
-  expect bytes.try_decode<Column<Int>>(bytes.encode(divided)) == divided
+  check_reads_back(divided)
 
   var summarizer = ColumnSummarizer.new(2, difference)
   summarizer.add_all([10, none])

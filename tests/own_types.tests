@@ -1,10 +1,11 @@
 // The proofs cover five types, and the package takes any that has `<`.
 
 import bytes { Anywhere, Bytes }
-import covering { Column, Condition, Summarizer, Summary }
+import covering { Column, Condition, Summarizer }
 import json { Json }
 import time
 import ./helpers { Few, describes, summary_of }
+import ./storage/formats { Format, check_reads_back }
 
 data Reading is Json, Bytes { is_indoors: Bool, levels: List<F32>, room: Text }
 
@@ -16,19 +17,21 @@ type Trial<T: Owned + Copy> { first: List<T>, second: List<T>, bounds: List<T>, 
 fn check_search<T: Ordered + Owned + Copy + Json + Bytes<Anywhere>>(trial: Trial<T>) {
   Trial { first, second, bounds, capacity } = trial
   (ours, theirs) = (without_nans(first), without_nans(second))
+  our_summary = summary_of(ours, capacity, higher)
+  their_summary = summary_of(theirs, capacity, higher)
+  check_reads_back(our_summary)
+
   var merged = Summarizer<T, T>.new(capacity, higher)
-  merged.merge(json.decode<Summary<T>>(json.encode(summary_of(ours, capacity, higher))))
-  stored = bytes.encode(summary_of(theirs, capacity, higher))
-  merged.merge(bytes.try_decode<Summary<T>>(stored) else panic("its bytes were refused"))
+  merged.merge(Format.as_json.round_trip(our_summary))
+  merged.merge(Format.as_bytes.round_trip(their_summary))
 
   values = ours + theirs
   expect describes(merged.summary, values)
   expect merged.summary.ranges.size <= capacity
 
   column = Column.of_ranges(merged.summary.ranges, bounds.size) else panic("not a column")
-  expect json.try_decode<Column<T>>(json.encode(column)) == column
-  expect bytes.try_decode<Column<T>>(bytes.encode(column)) == column
-  expect bytes.try_decode<Column<T>>(stored) == Column.of(summary_of(theirs, capacity, higher))
+  check_reads_back(column)
+  expect bytes.try_decode<Column<T>>(bytes.encode(their_summary)) == Column.of(their_summary)
 
   places = without_nans(bounds.first_items(2)) + values.first_items(2)
   for low in places {

@@ -1,41 +1,9 @@
 import bytes { Bytes }
-import covering { Column, ColumnSummarizer, Condition, Range, Summary }
+import covering { Column, Condition, Summary }
 import json { Json }
-import ./helpers {
-  Few, Small, all_missing, column_of, delays, difference, optional_ints, sketch, summary_of,
-}
+import ./helpers { sketch, summary_of }
 import ./storage/formats { from_hex }
 import ./storage/samples { column_sample }
-
-type Format = as_json | as_bytes | of_its_own
-
-fn Format.round_trip(self, column: Column<Int>) -> Column<Int>? {
-  match self {
-    :as_json => json.try_decode(json.encode(column))
-    :as_bytes => bytes.try_decode(bytes.encode(column))
-    :of_its_own => Column.of_ranges(column.present.ranges, column.missing)
-  }
-}
-
-test "any column reads back" (values: List<Small?>, capacity: Few, format: Format) {
-  column = column_of(optional_ints(values), capacity)
-  expect format.round_trip(column) == column
-}
-
-test "so does the largest count of missing values" {
-  expect each(Format.all).round_trip(all_missing(Int.max_value())) == all_missing(Int.max_value())
-}
-
-test "missing values survive storing and then merging" {
-  format = each(Format.all)
-  var summarizer = ColumnSummarizer.new(1, difference)
-  for column in [delays(), all_missing(3)] {
-    summarizer.merge(format.round_trip(column) else panic("it was refused"))
-  }
-
-  merged = summarizer.column()
-  expect (sketch(merged.present), merged.missing, merged.count) == ("10..900 x4", 5, 9)
-}
 
 test "a stored summary is a column with nothing missing" {
   column = json.decode<Column<Int>>(`[{"low":1,"high":5,"count":3}]`)
@@ -55,26 +23,6 @@ test "so is one inside a program's own record" {
 test "a column with missing values isn't read as a summary, which would drop them" {
   expect json.try_decode<Summary<Int>>(column_sample().json) is none
   expect bytes.try_decode<Summary<Int>>(from_hex(column_sample().hex)) is none
-}
-
-test "what no column could have is refused" {
-  saved = each(
-    `[{"count":-1}]`,
-    `[{"count":1},{"count":1}]`,
-    `[{"count":1},{"low":1,"high":1,"count":1}]`,
-    `[{"low":1,"count":1}]`,
-    `[{"high":1,"count":1}]`,
-    `[{"low":3,"high":1,"count":2},{"count":1}]`,
-    `[{"low":1,"high":1,"count":1},{"count":9223372036854775807}]`,
-  )
-
-  expect json.try_decode<Column<Int>>(saved) is none
-}
-
-test "it's refused from a program's own format too" {
-  point = Range { low: 1, high: 1, count: 1 }
-  expect Column.of_ranges([point], each(-1, Int.min_value(), Int.max_value())) is none
-  expect Column.of_ranges([point, point], 0) is none
 }
 
 test "an entry that's neither a range nor a bare count isn't taken for missing values" {

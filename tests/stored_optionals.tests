@@ -5,7 +5,7 @@ import bytes
 import covering { Column, Condition, Range, Summary }
 import json
 import ./helpers { Expiry, Few, Small, asked, column_of }
-import ./storage/formats { from_hex }
+import ./storage/formats { check_reads_back, from_hex }
 
 const no_end = Expiry { is_never: true, day: 0 }
 
@@ -67,10 +67,8 @@ test "each kind reads back, and JSON also reads as the other kind" (
   column = column_of(rows.map(row => row.expiry()), capacity, days)
   summary = column.present
 
-  expect bytes.try_decode<Summary<Expiry>>(bytes.encode(summary)) == summary
-  expect bytes.try_decode<Column<Expiry>>(bytes.encode(column)) == column
-  expect json.try_decode<Summary<Expiry>>(json.encode(summary)) == summary
-  expect json.try_decode<Column<Expiry>>(json.encode(column)) == column
+  check_reads_back(summary)
+  check_reads_back(column)
 
   expect json.try_decode<Column<Expiry>>(json.encode(summary)) == Column.of(summary)
   expect json.try_decode<Summary<Expiry>>(json.encode(column))

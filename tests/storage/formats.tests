@@ -20,5 +20,16 @@ pub fn Format.read<S: Owned + Json + Bytes<Anywhere>>(self, stored: [u8]) -> S? 
   }
 }
 
+pub fn Format.round_trip<S: Owned + Json + Bytes<Anywhere>>(self, value: S) -> S {
+  @read<S>(@write(value)) else panic("what was written was refused")
+}
+
+pub fn check_reads_back<S: Equal + Owned + Json + Bytes<Anywhere>>(value: S) {
+  for format in Format.all { expect format.round_trip(value) == value }
+
+  // This is a reader of its own, which says why it refuses.
+  expect json.decode<S>(json.encode(value)) == value
+}
+
 // Spaces are skipped.
 pub fn from_hex(hex: Str) -> List<u8> { codec.from_hex(hex.replace(" ", "")) else panic("not hex") }
