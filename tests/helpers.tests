@@ -116,16 +116,3 @@ pub fn describes<T: Ordered + Owned + Copy>(summary: Summary<T>, values: [T]) ->
     and ranges.all(range => range.count == values.count(value => range.low <= value <= range.high))
     and summary.count == values.size
 }
-
-// A type whose values are stored as optionals. "Never" sorts last, and is stored as none.
-pub data Expiry { is_never: Bool, day: Int }
-
-Expiry is Ordered
-
-pub Expiry is StandIn {
-  fn stand_in(self) -> Int? {
-    if @is_never { none } else { some(@day) }
-  }
-
-  fn from_stand_in(take day: Int?) -> Expiry? { Expiry { is_never: day is none, day: day else 0 } }
-}

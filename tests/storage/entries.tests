@@ -3,7 +3,50 @@
 
 import covering { Column, Summary }
 import json { Json }
-import ./helpers { Expiry }
+import ../helpers { sketch }
+import ./optionals { Expiry }
+
+data Footer is Json { name: Text, delays: Column<Int> }
+
+test "an entry that's neither a range nor a bare count isn't taken for missing values" {
+  saved = each(
+    `[{"min":1,"max":5,"count":3}]`,
+    `[{"Low":1,"High":5,"count":3}]`,
+    `[{"low":null,"high":null,"count":3}]`,
+    `[{"low":1,"high":2,"count":2},{"min":4,"max":5,"count":3}]`,
+    `[{"low":1,"high":5,"count":3},{"count":2,"note":"x"}]`,
+  )
+
+  expect json.try_decode<Column<Int>>(saved) is none
+  expect json.try_decode<Footer>(`{"name":"Mon","delays":` + saved + "}") is none
+}
+
+test "a bare count is missing values, and a range may have names that a summary would skip" {
+  (saved, ranges, missing) = each(
+    (`[{"count":3}]`, "", 3),
+    (`[{"low":1,"high":5,"count":3},{"count":2}]`, "1..5 x3", 2),
+    (`[{"low":1,"high":5,"count":3,"note":"x"}]`, "1..5 x3", 0),
+  )
+
+  column = json.decode<Column<Int>>(saved)
+  expect sketch(column.present) == ranges and column.missing == missing
+  expect json.decode<Footer>(`{"name":"Mon","delays":` + saved + "}").delays == column
+}
+
+test "a refusal says which name an entry lacks" {
+  (entry, path) = each(
+    (`{"min":4,"max":5,"count":3}`, "[1].low"),
+    (`{"low":4,"max":5,"count":3}`, "[1].high"),
+    (`{"low":4,"high":5}`, "[1].count"),
+  )
+
+  _ = json.decode<Column<Int>>(`[{"low":1,"high":2,"count":2},` + entry + "]") catch e {
+    expect e.path == path and e.cause == :missing
+    return
+  }
+
+  panic("it was accepted")
+}
 
 const count = `"count":2`
 

@@ -1,9 +1,10 @@
-// The README's examples of which changes to a value type call for rebuilding its summaries.
+// What's read after a value type has changed: the README's examples of which changes call for
+// rebuilding, and a type with an `upgrade`.
 
 import bytes { Anywhere, Bytes }
-import covering { Condition, Summary }
+import covering { Column, Condition, Summary }
 import json { Json }
-import ./helpers { summary_with }
+import ../helpers { summary_with }
 
 fn from_bytes<T: Ordered + Owned + Copy + Bytes<Anywhere>>(stored: [u8]) -> Summary<T> {
   bytes.try_decode<Summary<T>>(stored) else panic("it was refused")
@@ -44,4 +45,25 @@ test "a summary of u32s needs no rebuilding as one of Ints" (a: u32, b: u32) {
   widened = summary_with([(Int(low), Int(high), 2)])
   expect json.decode<Summary<Int>>(json.encode(summary)) == widened
   expect from_bytes<Int>(bytes.encode(summary)) == widened
+}
+
+data Price is Ordered { cents: Int }
+data PriceV1 is Json { dollars: u8 }
+data Till { prices: Column<(Price, Bool)> }
+
+Price is Json {
+  version = 2
+  fn upgrade(take old: PriceV1) -> Price { Price { cents: Int(old.dollars) * 100 } }
+}
+
+Till is Json { is_saved = true }
+
+fn till_json(price: Text) -> Text {
+  `{"prices":[{"low":[` + price + `,false],"high":[` + price + `,true],"count":2},{"count":1}]}`
+}
+
+test "a saved column's values are upgraded, and keep their versions" {
+  upgraded = till_json(`{"stet_version":2,"cents":300}`)
+  saved = each(till_json(`{"dollars":3}`), upgraded)
+  expect json.encode(json.decode_saved<Till>(saved)) == upgraded
 }

@@ -4,8 +4,21 @@
 import bytes
 import covering { Column, Condition, Range, Summary }
 import json
-import ./helpers { Expiry, Few, Small, asked, column_of }
-import ./storage/formats { check_reads_back, from_hex }
+import ../helpers { Few, Small, asked, column_of }
+import ./formats { check_reads_back, from_hex }
+
+// "Never" sorts last, and is stored as none.
+pub data Expiry { is_never: Bool, day: Int }
+
+Expiry is Ordered
+
+pub Expiry is StandIn {
+  fn stand_in(self) -> Int? {
+    if @is_never { none } else { some(@day) }
+  }
+
+  fn from_stand_in(take day: Int?) -> Expiry? { Expiry { is_never: day is none, day: day else 0 } }
+}
 
 const no_end = Expiry { is_never: true, day: 0 }
 
@@ -16,7 +29,7 @@ fn point(expiry: Expiry, count: Int) -> Range<Expiry> { Range { low: expiry, hig
 // This is a summary of three nevers, and also a column of three missing values.
 const three_hex = "a103d025208445e4e0e003"
 
-test "a summary's bytes are read as a summary, which then makes a column" {
+test "the bytes of three nevers are read as a summary, which then makes a column" {
   summary = bytes.try_decode<Summary<Expiry>>(from_hex(three_hex)) else panic("it was refused")
   expect summary.ranges == [point(no_end, 3)]
   expect bytes.encode(summary) == from_hex(three_hex)
@@ -26,7 +39,7 @@ test "a summary's bytes are read as a summary, which then makes a column" {
   expect asked(column, Condition.equal_to(no_end)) == "all_match, 3 to 3"
 }
 
-test "the same bytes are a column of missing values" {
+test "the bytes of three nevers are also those of a column of three missing values" {
   column = bytes.try_decode<Column<Expiry>>(from_hex(three_hex)) else panic("it was refused")
   expect column.present.ranges.is_empty() and column.missing == 3
   expect bytes.encode(column) == from_hex(three_hex)
@@ -60,7 +73,7 @@ fn Row.expiry(self) -> Expiry? {
 
 fn days(low: Expiry, high: Expiry) -> (Bool, Int) { (high.is_never, high.day - low.day) }
 
-test "each kind reads back, and JSON also reads as the other kind" (
+test "a summary or a column of optionals reads back, and in JSON also as the other kind" (
   rows: List<Row>,
   capacity: Few,
 ) {
