@@ -1,3 +1,5 @@
+// Adding values to a summarizer, and which gaps that closes.
+
 import covering { Summarizer, Unordered }
 import ./helpers { Few, Small, describes, ints, nonsense, partly_nonsense, sketch, summary_of }
 

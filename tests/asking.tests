@@ -1,3 +1,5 @@
+// What a summary answers about a condition.
+
 import covering { Condition, MatchCount, Summary }
 import ./formulas { Formula }
 import ./helpers { Few, Small, ints, sketch, summary_of }

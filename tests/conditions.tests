@@ -1,3 +1,5 @@
+// Which values a condition matches, one at a time.
+
 import covering { Condition, Unordered }
 import ./formulas { Formula, no, yes }
 

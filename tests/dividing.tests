@@ -1,3 +1,5 @@
+// Moving a summary to a coarser unit.
+
 import covering { Condition, NonPositiveDivisor, Summarizer, Summary, divide_summary }
 import json
 import covering/gaps
@@ -41,6 +43,13 @@ test "a divided summary can be stored and merged" {
 test "dividing by 1 gives an equal summary, and an empty one stays empty" {
   expect divide_summary(millis(), 1) == millis()
   expect divide_summary(Summary<Int>.empty(), 1000) == Summary<Int>.empty()
+}
+
+test "dividing by 10 and then by 100 is dividing by 1000" {
+  summary = summary_with([(-1001, -1, 4), (999, 999, 1), (1000, 2500, 3)])
+  twice = divide_summary(divide_summary(summary, 10), 100)
+  expect sketch(twice) == "-2..-1 x4, 0 x1, 1..2 x3"
+  expect twice == divide_summary(summary, 1000)
 }
 
 test "a divisor under 1 is refused, even by an empty summary" {

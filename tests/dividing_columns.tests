@@ -1,3 +1,5 @@
+// Moving a column to a coarser unit, and then searching it.
+
 import covering { ColumnSummarizer, Condition, NonPositiveDivisor, divide_column }
 import ./formulas { Formula, yes }
 import ./helpers {

@@ -1,3 +1,5 @@
+// Merging summaries, and which gaps that closes.
+
 import covering { Capacity, Summarizer, Summary, TooManyValues }
 import ./helpers { Few, Small, describes, difference, ints, nonsense, sketch, summary_of }
 

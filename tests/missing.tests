@@ -1,3 +1,5 @@
+// Building and asking columns, whose values may be missing.
+
 import covering {
   Column, ColumnSummarizer, Condition, NegativeCount, Summarizer, TooManyValues, Unordered,
 }
@@ -43,6 +45,15 @@ test "a summary has nothing missing" {
   expect summary.ask(Condition.missing()) == :no_match
   expect summary.ask(Condition.present()) == :all_match
   expect Column.of(summary) == column_of([1, 3, 5], 1)
+}
+
+test "a column's summarizer can merge its own column" {
+  var summarizer = ColumnSummarizer.new(2, difference)
+  summarizer.add_all([10, 12, 14, 900, none, none])
+  summarizer.merge(summarizer.column())
+  column = summarizer.column()
+  expect (sketch(column.present), column.missing, column.count) == ("10..14 x6, 900 x2", 4, 12)
+  expect asked(column, Condition.equal_to(12)) == "cannot_tell, 0 to 4"
 }
 
 test "missing values count toward the limit, and a call that passes it changes nothing" {

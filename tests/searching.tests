@@ -1,3 +1,5 @@
+// Fixed examples of searching several columns. lineups.tests has the generated ones.
+
 import covering { Column, Condition, TotalsDiffer }
 import ./helpers { all_missing, asked, delays, summary_of }
 import ./requests { Batch, Request, delay, region, sample, status, statuses }

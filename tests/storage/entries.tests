@@ -33,6 +33,17 @@ test "a bare count is missing values, and a range may have names that a summary 
   expect json.decode<Footer>(`{"name":"Mon","delays":` + saved + "}").delays == column
 }
 
+test "a bare count of 0 is nothing missing, and isn't written back" {
+  saved = `[{"low":1,"high":5,"count":3},{"count":0}]`
+  column = json.decode<Column<Int>>(saved)
+  expect sketch(column.present) == "1..5 x3" and column.missing == 0
+  expect json.encode(column) == `[{"low":1,"high":5,"count":3}]`
+  expect json.try_decode<Summary<Int>>(saved) is none
+
+  empty = json.decode<Column<Int>>(`[{"count":0}]`)
+  expect empty.count == 0 and json.encode(empty) == "[]"
+}
+
 test "a refusal says which name an entry lacks" {
   (entry, path) = each(
     (`{"min":4,"max":5,"count":3}`, "[1].low"),
