@@ -5,6 +5,9 @@
 // would have to prove those again for their own types, which takes minutes and can fail. So the
 // calls claim that they keep `is_valid` or `describes` instead. test/importing.sh checks that an
 // importer's proof stays quick.
+//
+// The aliases `Summary`, `Column` and `Range` are frozen, as are the names of the types and modules
+// that they lead to. A program that saves one records them, and may stop building if they change.
 
 pub module
 

@@ -1,9 +1,11 @@
-// A summary of values of which some may be missing.
+// A summary of values of which some may be missing: building, asking and dividing one.
+// column_storage.stet says how it's written and read.
 //
-// This isn't a field of Summary, because a program that has recorded its saved types stops building
-// if the code that reads a Summary changes. See test/upgrading.sh.
+// `Column`, its line for Equal, `of_parts` and `of_ranges` are frozen, as is all of
+// column_storage.stet. A program that saves a column records that code, and may stop building if it
+// changes. A Summary is frozen in the same way, which is why `missing` isn't one of its fields.
 
-part column_json, proofs/columns
+part column_storage, proofs/columns
 
 import bytes { Bytes }
 import format
@@ -58,74 +60,6 @@ pub fn Column.of_ranges(take saved: List<Range<T>>, missing: Int) -> Column<T>? 
   present = try Summary.of_ranges(saved)
   if not (0 <= missing <= Int.max_value() - present.count) { return none }
   Column.of_parts(present, missing)
-}
-
-// A stored range, or with no ends, the count of missing values.
-pub data Entry<T: Ordered + Owned + Copy> { low: T?, high: T?, count: Int }
-
-Entry<T: Ordered + Owned + Copy + Bytes<For>> is Bytes
-
-// In JSON or bytes, a column is written as its ranges, and then one more entry if any values are
-// missing. So a stored Summary reads as a Column, and a Summary's reader refuses a column whose
-// missing values it would lose. Neither holds for the bytes of a T that's stored as an optional,
-// where a range's end can look like one that isn't there.
-pub Column<T: Ordered + Owned + Copy> is StandIn {
-  rejection = "must be a summary's ranges, and then the count of any missing values"
-
-  fn stand_in(self) -> List<Entry<T>> { @entries() }
-
-  fn from_stand_in(take entries: List<Entry<T>>) -> Column<T>? { Column.of_entries(entries) }
-}
-
-fn Column.entries(self) -> List<Entry<T>> {
-  claim @is_stored_as(result)
-
-  var entries = @present.ranges.map(Range { low, high, count } => Entry<T> { low, high, count })
-  if @missing > 0 {
-    entries.push(Entry { low: none, high: none, count: @missing })
-  }
-
-  entries
-}
-
-fn Column.of_entries(entries: [Entry<T>]) -> Column<T>? {
-  claim if result is some(column) { column.is_valid() }
-  claim every column: Column<T> {
-    if column.is_valid() and column.is_stored_as(entries) {
-      result is some(read) and identical(read, column)
-    }
-  }
-
-  var saved = List<Range<T>>(), missing = 0
-  for at, entry in entries {
-    invariant every column: Column<T> {
-      if column.is_stored_as(entries) {
-        identical(saved, column.present.ranges[..min(at, column.present.ranges.size)])
-          and missing == if at == entries.size { column.missing } else { 0 }
-      }
-    }
-
-    if at == entries.size - 1 and entry.low is none and entry.high is none {
-      missing = entry.count
-    } else {
-      saved.push(Range { low: try entry.low, high: try entry.high, count: entry.count })
-    }
-  }
-
-  Column.of_ranges(saved, missing)
-}
-
-spec fn Column.is_stored_as(self, entries: [Entry<T>]) -> Bool {
-  size = @present.ranges.size
-  entries.size == size + Int(@missing > 0)
-    and (every at, range in @present.ranges {
-      identical(entries[at].low, some(range.low))
-        and identical(entries[at].high, some(range.high))
-        and entries[at].count == range.count
-    })
-    and if @missing > 0 {
-      entries[size].low is none and entries[size].high is none and entries[size].count == @missing
-    }
 }
 
 // Says whether none, some or all of the rows match a condition, or that the column doesn't show it.

@@ -1,3 +1,8 @@
+// Tells the values that have a place in the order from those that don't.
+//
+// `is_ordered` is frozen. A program that saves a summary or a column records it, since their
+// readers call it, and may stop building if it changes.
+
 // A value has no place in the order, because it's a NaN or contains one.
 pub data Unordered {}
 

@@ -1,3 +1,8 @@
+// A range of values.
+//
+// `Range`, its lines for Json and Bytes, and `is_possible` are frozen. A program that saves a
+// summary or a column records that code, and may stop building if it changes.
+
 part proofs/ranges, proofs/dividing
 
 import bytes { Bytes }

@@ -1,5 +1,8 @@
 // A summary, and the changes that keep it true. Choosing which gaps to close is the summarizer's
 // job, and nothing here relies on a good choice.
+//
+// `Summary`, its lines for Equal and StandIn, and `of_ranges` are frozen. A program that saves a
+// summary or a column records that code, and may stop building if it changes.
 
 import ./answers { Answer, MatchCount }
 import ./conditions { Condition }
