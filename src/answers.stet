@@ -1,3 +1,5 @@
+// The answers that a summary, a column or a search can give, and what it takes for one to be right.
+
 // What a summary says about a condition. A search can skip a batch on `:no_match`, and on no other
 // answer.
 pub type Answer =

@@ -1,3 +1,5 @@
+// Lemmas that help a summarizer show that it closed the gaps that closing.stet says it should.
+
 part of closing
 
 // This names the ranges that `keeps_widest` says exist.

@@ -1,3 +1,5 @@
+// Lemmas that treat a column's present values and its missing ones apart.
+
 part of columns
 
 // The present values and the missing ones can be counted apart.

@@ -1,3 +1,5 @@
+// Shows how each step of a search changes the numbers of true and false rows.
+
 part of searches
 
 spec fn Search.count_after(self, done: Int, rows: [Row], truth: Truth) -> Int {

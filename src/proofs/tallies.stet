@@ -1,3 +1,5 @@
+// Shows how a column's matches give its numbers of true and false rows.
+
 part of tallies
 
 // Only a missing value can be unknown, and every other one matches or is false.
