@@ -12,6 +12,19 @@ pub fn sorted<T: Ordered + Owned + Copy>(take parts: List<Range<T>>) -> List<Ran
   parts
 }
 
+// Joins the parts that overlap, and leaves every gap open. The parts have to be sorted by their low
+// ends.
+pub fn join_overlapping<T: Ordered + Owned + Copy>(parts: [Range<T>]) -> List<Range<T>> {
+  claim if are_sorted(parts) { is_union(result, parts) }
+  claim result.sum(range => range.count) == parts.sum(part => part.count)
+  claim result.size <= parts.size
+  claim if are_sorted(parts) and parts.sum(part => part.count) <= Int.max_value() {
+    count_overflowed never called
+  }
+
+  join(parts, is_closed: List.filled(parts.size, false))
+}
+
 // Joins the parts that overlap, and part `at` with the next wherever `is_closed[at]`. The parts
 // have to be sorted by their low ends.
 pub fn join<T: Ordered + Owned + Copy>(parts: [Range<T>], is_closed: [Bool]) -> List<Range<T>> {

@@ -78,12 +78,7 @@ pub fn Summary.ask(self, condition: Condition<T>) -> Answer {
   // An answer is never wrong.
   claim every seen: Stream<T> {
     if @describes(seen.values) {
-      match result {
-        :no_match => not seen.values.any(value => condition.matches(value))
-        :all_match => seen.values.all(value => condition.matches(value))
-        :some_match => 0 < seen.values.count(value => condition.matches(value)) < seen.values.size
-        :cannot_tell => true
-      }
+      result.is_true_of(seen.values.count(value => condition.matches(value)), seen.values.size)
     }
   }
 
@@ -238,7 +233,7 @@ internal fn Summary.unite(edit self, other: Summary<T>) fails TooManyValues {
   @count = @count.checked_add(other.count) else fail TooManyValues {}
 
   parts = ranges.sorted(@ranges + other.ranges)
-  @ranges = ranges.join(parts, List.filled(parts.size, false))
+  @ranges = ranges.join_overlapping(parts)
   proof if (old self).is_valid() and other.is_valid() {
     ranges.union_of_reordered(@ranges, parts, old @ranges + other.ranges)
     ranges.uniting_describes(@ranges, old @ranges, other.ranges)
@@ -271,7 +266,7 @@ pub fn divide(summary: Summary<Int>, divisor: Int) -> Summary<Int> fails NonPosi
 
   parts = summary.ranges.map(range => ranges.divide(range, divisor))
   proof if summary.is_valid() { ranges.dividing_keeps_order(summary.ranges, divisor, parts) }
-  joined = ranges.join(parts, List.filled(parts.size, false))
+  joined = ranges.join_overlapping(parts)
   proof if summary.is_valid() {
     ranges.dividing_describes(joined, summary.ranges, divisor, parts)
   }
