@@ -9,24 +9,30 @@ import ./covering {
 import ./gaps
 import ./src/proofs/panics { Call, ColumnCall }
 
+// A batch's values, and how many ranges its summary may have.
+pub data Source<T: Owned + Copy> { values: List<T>, capacity: Capacity }
+
 // Two batches are summarized apart, and one is saved, read back and merged into the other. Returns
-// whether the answer about them agrees with a search of every value.
+// whether the answer about them agrees with a search of every value. It spells that out, and
+// doesn't use `Answer.is_true_of`, so that it would catch a slip there.
 fn answers_truly<T: Ordered + Owned + Copy, Gap: Ordered + Owned + Copy>(
-  trial: Trial<T>,
+  ours: Source<T>,
+  theirs: Source<T>,
+  condition: Condition<T>,
   take measure: fn(T, T) -> Gap,
 ) -> Bool {
   claim if succeeds { result }
 
-  var first = Summarizer.new(trial.first_capacity, measure)
-  var second = Summarizer.new(trial.second_capacity, measure)
-  first.add_all(trial.first)
-  second.add_all(trial.second)
+  var first = Summarizer.new(ours.capacity, measure)
+  var second = Summarizer.new(theirs.capacity, measure)
+  first.add_all(ours.values)
+  second.add_all(theirs.values)
   saved = Summary.of_ranges(second.summary.ranges) else return false
   first.merge(saved)
 
-  values = trial.first + trial.second
-  matching = values.count(value => trial.condition.matches(value))
-  match first.summary.ask(trial.condition) {
+  values = ours.values + theirs.values
+  matching = values.count(value => condition.matches(value))
+  match first.summary.ask(condition) {
     :no_match => matching == 0
     :some_match => 0 < matching < values.size
     :all_match => matching == values.size
@@ -35,30 +41,34 @@ fn answers_truly<T: Ordered + Owned + Copy, Gap: Ordered + Owned + Copy>(
 }
 
 // A batch is never read for values that lie outside all of its ranges, whatever else is asked for.
-fn skips_open_gaps<T: Ordered + Owned + Copy>(trial: Trial<T>) -> Bool {
-  spec is_open = every range in trial.saved.ranges {
-    range.high < trial.low or trial.high < range.low
-  }
+fn skips_open_gaps<T: Ordered + Owned + Copy>(
+  summary: Summary<T>,
+  low: T,
+  high: T,
+  condition: Condition<T>,
+) -> Bool {
+  spec is_open = every range in summary.ranges { range.high < low or high < range.low }
 
-  claim if succeeds and trial.saved.is_valid() and trial.low <= trial.high and is_open { result }
+  claim if succeeds and summary.is_valid() and low <= high and is_open { result }
 
-  between = Condition.between(trial.low, trial.high)
-  trial.saved.ask(Condition.equal_to(trial.low)) == :no_match
-    and trial.saved.ask(between) == :no_match
-    and trial.saved.ask(between.and(trial.condition)) == :no_match
+  between = Condition.between(low, high)
+  summary.ask(Condition.equal_to(low)) == :no_match
+    and summary.ask(between) == :no_match
+    and summary.ask(between.and(condition)) == :no_match
 }
 
 // Nothing is given up while there's room, so a summary of a few values can always tell.
 fn tells_while_there_is_room<T: Ordered + Owned + Copy, Gap: Ordered + Owned + Copy>(
-  trial: Trial<T>,
+  source: Source<T>,
+  condition: Condition<T>,
   take measure: fn(T, T) -> Gap,
 ) -> Bool {
-  claim if succeeds and trial.first.size <= trial.first_capacity { result }
+  claim if succeeds and source.values.size <= source.capacity { result }
 
-  var summarizer = Summarizer.new(trial.first_capacity, measure)
-  for at, value in trial.first {
-    invariant summarizer.is_valid() and summarizer.capacity == trial.first_capacity
-    invariant if at <= trial.first_capacity {
+  var summarizer = Summarizer.new(source.capacity, measure)
+  for at, value in source.values {
+    invariant summarizer.is_valid() and summarizer.capacity == source.capacity
+    invariant if at <= source.capacity {
       summarizer.summary.count == at and summarizer.summary.ranges.all(range => range.is_point())
     }
 
@@ -67,7 +77,7 @@ fn tells_while_there_is_room<T: Ordered + Owned + Copy, Gap: Ordered + Owned + C
     summarizer.add(value)
   }
 
-  summarizer.summary.ask(trial.condition) != :cannot_tell
+  summarizer.summary.ask(condition) != :cannot_tell
 }
 
 // A converted batch loses no rows, and is never skipped if one of its divided values matches.
@@ -115,58 +125,68 @@ pub proof fn column_reads_back<T: Ordered + Owned + Copy + Json + Bytes<Anywhere
 pub data Batch { id: Int }
 pub data Row { id: Int }
 
-fn try_searching<T: Ordered + Owned + Copy>(trial: Trial<T>) {
-  search = trial.field.matching(trial.condition).or(trial.search)
-  _ = search.matches(trial.row)
-  _ = search.ask(trial.batch)
-  _ = search.count_matches(trial.batch)
-}
-
-pub data Trial<T: Ordered + Owned + Copy> {
-  first: List<T>,
-  first_capacity: Capacity,
-  second: List<T>,
-  second_capacity: Capacity,
-  saved: Summary<T>,
-  condition: Condition<T>,
-  calls: List<Call<T>>,
+fn try_searching<T: Ordered + Owned + Copy>(
   field: Field<Batch, Row, T>,
-  search: Search<Batch, Row>,
+  condition: Condition<T>,
+  other: Search<Batch, Row>,
   batch: Batch,
   row: Row,
-  column: Column<T>,
-  column_calls: List<ColumnCall<T>>,
-  low: T,
-  high: T,
+) {
+  search = field.matching(condition).or(other)
+  _ = search.matches(row)
+  _ = search.ask(batch)
+  _ = search.count_matches(batch)
 }
 
-fn try_each_law<T: Ordered + Owned + Copy + Json + Bytes<Anywhere>, Gap: Ordered + Owned + Copy>(
+// Each case is named for a law, and holds just the inputs of that law.
+pub type Trial<T: Ordered + Owned + Copy> =
+  | answers_truly(Source<T>, Source<T>, Condition<T>)
+  | skips_open_gaps(Summary<T>, T, T, Condition<T>)
+  | tells_while_there_is_room(Source<T>, Condition<T>)
+  | searching(Field<Batch, Row, T>, Condition<T>, Search<Batch, Row>, Batch, Row)
+  | each_call(List<Call<T>>, Capacity)
+  | each_column_call(List<ColumnCall<T>>, Capacity)
+  | make_condition(T, T, List<T>, List<Condition<T>>)
+  | reads_back(Summary<T>)
+  | column_reads_back(Column<T>)
+
+fn try_law<T: Ordered + Owned + Copy + Json + Bytes<Anywhere>, Gap: Ordered + Owned + Copy>(
   trial: Trial<T>,
   take measure: fn(T, T) -> Gap,
 ) {
-  _ = answers_truly(trial, measure)
-  _ = skips_open_gaps(trial)
-  _ = tells_while_there_is_room(trial, measure)
-  try_searching(trial)
-  panics.try_each_call(trial.calls, trial.first_capacity, measure)
-  panics.try_each_column_call(trial.column_calls, trial.first_capacity, measure)
-  _ = panics.make_condition(trial.low, trial.high, trial.first, [trial.condition])
+  match trial {
+    :answers_truly(ours, theirs, condition) => _ = answers_truly(ours, theirs, condition, measure)
+    :skips_open_gaps(summary, low, high, condition) =>
+      _ = skips_open_gaps(summary, low, high, condition)
+    :tells_while_there_is_room(source, condition) =>
+      _ = tells_while_there_is_room(source, condition, measure)
+    :searching(field, condition, other, batch, row) =>
+      try_searching(field, condition, other, batch, row)
+    :each_call(calls, capacity) => panics.try_each_call(calls, capacity, measure)
+    :each_column_call(calls, capacity) => panics.try_each_column_call(calls, capacity, measure)
+    :make_condition(low, high, values, others) =>
+      _ = panics.make_condition(low, high, values, others)
 
-  // Nothing here needs these lemmas, but citing them has them proved for each type.
-  proof if trial.saved.is_valid() { reads_back(trial.saved) }
-  proof if trial.column.is_valid() { column_reads_back(trial.column) }
+    // Nothing here needs these lemmas, but citing them has them proved for each type.
+    :reads_back(summary) => {
+      proof if summary.is_valid() { reads_back(summary) }
+    }
+    :column_reads_back(column) => {
+      proof if column.is_valid() { column_reads_back(column) }
+    }
+  }
 }
 
-pub fn with_ints(trial: Trial<Int>) { try_each_law(trial, gaps.ints) }
+pub fn with_ints(trial: Trial<Int>) { try_law(trial, gaps.ints) }
 
-pub fn with_texts(trial: Trial<Text>) { try_each_law(trial, gaps.texts) }
+pub fn with_texts(trial: Trial<Text>) { try_law(trial, gaps.texts) }
 
-pub fn with_moments(trial: Trial<Moment>) { try_each_law(trial, gaps.moments) }
+pub fn with_moments(trial: Trial<Moment>) { try_law(trial, gaps.moments) }
 
-pub fn with_floats(trial: Trial<F64>) { try_each_law(trial, gaps.floats) }
+pub fn with_floats(trial: Trial<F64>) { try_law(trial, gaps.floats) }
 
 // A tuple can have a NaN inside it and still be less than another, which has caused two bugs.
-pub fn with_pairs(trial: Trial<(Int, F64)>) { try_each_law(trial, pair_gap) }
+pub fn with_pairs(trial: Trial<(Int, F64)>) { try_law(trial, pair_gap) }
 
 fn pair_gap(low: (Int, F64), high: (Int, F64)) -> (i128, F64) {
   (gaps.ints(low.0, high.0), gaps.floats(low.1, high.1))
