@@ -1,10 +1,15 @@
 // Times adding, merging and asking, on streams of Ints of several shapes, and on URLs.
+//
+// Each timing also prints something of its result, so that the compiler can't drop the work.
 
 import covering { Capacity, Column, ColumnSummarizer, Condition, Field, Summarizer, Summary }
 import random
 import covering/gaps
 
+// README.md gives its times for these sizes.
 const stream_size = 2_000_000
+const batch_size = 10_000    // This is enough values to fill the largest capacity that's timed.
+const small_merges = 20_000  // This is enough to show in milliseconds at the smallest.
 
 fn nanoseconds_each(start: MonotonicTime, count: Size) -> Int {
   (Clock.monotonic() - start).micros() * 1000 / count
@@ -70,17 +75,26 @@ fn url(edit rng: random.Rng) -> Text {
   "https://example.com/users/{rng.below(1_000_000)}/posts/{rng.below(1_000_000)}"
 }
 
-fn column_of(urls: [Text], capacity: Capacity) -> Column<Text> {
-  var summarizer = ColumnSummarizer.new(capacity, gaps.texts)
-  for url in urls { summarizer.add(url) }
-  summarizer.column()
+fn summarizer_of<T: Ordered + Owned + Copy, Gap: Ordered + Owned + Copy>(
+  values: [T],
+  capacity: Capacity,
+  take measure: fn(T, T) -> Gap,
+) -> ColumnSummarizer<T, Gap> {
+  var summarizer = ColumnSummarizer.new(capacity, measure)
+  for value in values { summarizer.add(value) }
+  summarizer
 }
 
 fn time_adding_texts(urls: [Text], capacity: Capacity) {
   start = Clock.monotonic()
-  var batches = 0
-  for batch in urls.chunks(10_000) { batches += Int(column_of(batch, capacity).count > 0) }
-  Console.print("  add {batches} batches of URLs: {(Clock.monotonic() - start).ms()} ms")
+  var batches = 0, kept = 0
+  for batch in urls.chunks(batch_size) {
+    batches += 1
+    kept += summarizer_of(batch, capacity, gaps.texts).column().present.ranges.size
+  }
+
+  time = (Clock.monotonic() - start).ms()
+  Console.print("  add {batches} batches of URLs: {time} ms, into {kept / batches} ranges each")
 }
 
 // Merges columns of eight values each into one that has used all of its ranges.
@@ -90,15 +104,10 @@ fn time_small_merges<T: Ordered + Owned + Copy, Gap: Ordered + Owned + Copy>(
   capacity: Capacity,
   take measure: fn(T, T) -> Gap,
 ) {
-  var small = List<Column<T>>()
-  for eight in values[..160_000].chunks(8) {
-    var summarizer = ColumnSummarizer.new(8, measure)
-    for value in eight { summarizer.add(value) }
-    small.push(summarizer.column())
-  }
-
-  var full = ColumnSummarizer.new(capacity, measure)
-  for value in values[160_000..170_000] { full.add(value) }
+  // The full column has other values than the small ones, so that they aren't all covered already.
+  split = small_merges * 8
+  small = values[..split].chunks(8).map(eight => summarizer_of(eight, 8, measure).column())
+  var full = summarizer_of(values[split..split + batch_size], capacity, measure)
 
   start = Clock.monotonic()
   for column in small { full.merge(column) }
