@@ -1,16 +1,19 @@
 # covering
-Summarizes a stream of ordered values as a few ranges, so that a search can safely skip whole batches.
+This Stet package summarizes a batch of ordered values as a few ranges, so that a search can safely skip
+the batches that have no match. It's for programs that keep data in batches, such as stores and logs.
 
 A batch's minimum and maximum say little once one stray value stretches them. A summary keeps points
-and ranges with their counts instead, and closes the narrowest gap whenever it runs out of space.
-It also handles [missing values](#missing-values), searches of [several columns](#several-columns), and
-moving a column to [a coarser unit](#a-coarser-unit).
+and ranges with their counts instead, and closes the narrowest gap whenever it runs out of space. Asked
+about a condition, it says that none, some or all of the values match, or that it can't tell. For Ints,
+floats, moments and texts, those answers are [proved](#whats-proved) never to be wrong.
 
-Add it to your project with `stet add DIR local/covering`, where DIR is this folder.
+## Getting started
+You summarize each batch once, and ask its summary before you read it. To try that, make a program with
+`stet new trial tool empty`. In its folder, run `stet add DIR local/covering`, where DIR is this package's
+folder. Then save this as src/example.stet, and run `stet test src/example.stet`.
 
 ```stet
-import json
-import local/covering { Condition, Summarizer, Summary }
+import local/covering { Condition, Summarizer }
 import local/covering/gaps
 
 test "a batch with a stray value" {
@@ -22,19 +25,11 @@ test "a batch with a stray value" {
   expect summary.ask(Condition.equal_to(9000)) == :some_match
   expect summary.ask(Condition.below(60).or(Condition.above(8000))) == :all_match
   expect summary.ask(Condition.equal_to(13)) == :cannot_tell
-
-  // Save it beside its batch. It can be asked again later, or merged with others.
-  saved = json.decode<Summary<Int>>(json.encode(summary))
-  var whole_file = Summarizer.new(2, gaps.ints)
-  whole_file.add(70)
-  whole_file.merge(saved)
-  expect whole_file.summary.ranges.map(range => range.count) == [7, 1]
 }
 ```
 
-demo/main.stet is a tiny log store to start from. Build it with
-`stet build demo/main.stet -o tmp/demo`, and run `tmp/demo`. Its second half, demo/requests.stet,
-searches rows with missing values.
+The test passes, and the other examples run in the same way. For a whole program, see demo/, which is a
+tiny log store. Run `stet run demo/main.stet` in this package's folder.
 
 ## Summarizing
 | Call | What it does |
@@ -42,44 +37,21 @@ searches rows with missing values.
 | `Summarizer.new(capacity, measure)` | Starts a summary of at most `capacity` ranges. A point counts as one. [Start with 64](#speed). A capacity under 1 panics. |
 | `add(value)`, `add_all(values)` | Adds values, in any order. |
 | `merge(summary)` | Adds what another summary stands for. Merge into a new summarizer to shrink a summary, or to carry on with a saved one. |
-| `summary` | The `Summary` so far. It has `ranges`, each with a `low`, a `high` and a `count`, and a total `count`. |
+| `summary` | Holds the `Summary` so far. It has `ranges`, each with a `low`, a `high` and a `count`, and a total `count`. |
 
 The values can be of any type that has `<`. The measure is a named function that takes a lower and a
 higher value, and returns the width of their gap as any type that has `<`. The module `gaps` has
 `ints`, `floats`, `moments` and `texts`, or you can write your own. A poor measure makes for fewer
 skips, but never for a wrong answer.
 
-A Summary can be written as JSON or bytes, by itself or in a record of yours. For a format of your
-own, save its `ranges`, and pass them to `Summary.of_ranges`. Either way, ranges that no summary could
-have are refused. Damage that leaves them plausible can't be seen, so use a checksum if you need one.
-There's [one limit](#from-a-stored-summary-to-a-column) on reading it as a Column.
-
-A saved summary is only true if its values read back whole, and in the same order. So don't `skip` a
-field of your value type, or give it a stand-in that loses anything.
-
-**When you change a value type, rebuild its summaries and columns from their rows, unless every stored
-value reads back as exactly the value that its row now has, and all values compare as they did.** A
-summary doesn't record its type, so otherwise it may be accepted, and then skip a batch that matches.
-`stet check` allows some of these changes. If you aren't sure, rebuild.
-
-| Change | Rebuild? |
-|-|-|
-| F32 to F64 | Yes. In JSON, 0.1 reads back as an F64's 0.1, which isn't the F32 widened. |
-| A Decimal's places | Yes. In bytes, 1.50 reads back with three places as 0.150. |
-| Reordering a record's fields | Yes. The values read back, but sort differently. |
-| A different unit | Yes, or [divide](#a-coarser-unit) them if they're Ints. |
-| A u32 to an Int | No. Each number reads back as it was, and in the same order. |
-
 Adding a NaN fails with `Unordered`, and a total over 2^63 - 1 fails with `TooManyValues`. A call that
-fails changes nothing. **Don't drop the NaN and carry on,** or the summary won't be true of its batch.
-[Treat it as missing](#a-batch-with-a-nan) instead.
+fails changes nothing. **Don't drop the NaN and carry on,** but [treat it as missing](#a-batch-with-a-nan).
 
 ## Asking
 Make a `Condition` with `equal_to`, `one_of`, `between` (which includes both ends), `below`, `at_most`,
 `above`, `at_least`, `missing`, `present`, `anything` or `nothing`. Combine them with `a.and(b)`,
 `a.or(b)`, `a.not()`, `Condition.all_of` and `Condition.any_of`. The last two are much faster for long
-lists.
-`condition.matches(value)` tests one value, for the batches that you do read.
+lists. In the batches that you do read, `condition.matches(value)` tests one value.
 
 | `summary.ask(condition)` | Means |
 |-|-|
@@ -88,7 +60,7 @@ lists.
 | `:all_match` | Every value matches. |
 | `:cannot_tell` | The ranges don't show which of those is true. |
 
-`summary.count_matches(condition)` says more: `at_least` and `at_most` how many values match.
+`summary.count_matches(condition)` says how many values can match, as `at_least` and `at_most`.
 
 ## Missing values
 If some of a batch's values are blank, don't drop them, or "all" won't be true of its rows. Use a
@@ -119,8 +91,8 @@ test "a batch with blanks" {
 | `add(value)`, `add_all(values)` | Adds optional values, where none is a missing one. A NaN still fails, so [pass none for it](#a-batch-with-a-nan). |
 | `add_missing(count)` | Adds any number at once, as for a column that an old batch never had. Adding 0 changes nothing, and a negative number fails with `NegativeCount`. |
 | `merge(column)` | Adds what another column stands for. |
-| `column()` | A copy of the `Column` so far. It has a Summary called `present`, a count called `missing`, and a total `count`. The limit of 2^63 - 1 is on that total. |
-| `column.ask(condition)`, `column.count_matches(condition)` | As for a summary, but about all of the rows. |
+| `column()` | Returns a copy of the `Column` so far. It has a Summary called `present`, a count called `missing`, and a total `count`. The limit of 2^63 - 1 is on that total. |
+| `column.ask(condition)`, `column.count_matches(condition)` | Answers as a summary does, but about all of the rows. |
 | `condition.matches_optional(value)` | Tests one value that may be missing. |
 | `Column.of(summary)` | Makes a column with nothing missing. |
 
@@ -130,126 +102,6 @@ and another is certainly false or unknown.
   `one_of([])` and `any_of([])` are false. Every comparison is unknown, even a backward `between`.
 - "Not" unknown is unknown. False "and" unknown is false, true "or" unknown is true, and otherwise
   unknown stays unknown.
-
-### A batch with a NaN
-Adding a NaN fails, and you mustn't drop it. A summary of 1.0 alone says that all of its values are
-below 2, which isn't true of a batch of 1.0 and NaN. Treat each NaN as missing, both when you summarize
-a batch and when you test its rows. Use one function for both, so that they agree.
-
-```stet
-import local/covering { Column, ColumnSummarizer, Condition, Field, MatchCount }
-import local/covering/gaps
-
-data Row { reading: F64 }
-data Batch { readings: Column<F64> }
-
-fn readings_in(batch: Batch) -> Column<F64> { batch.readings }
-
-fn reading_of(row: Row) -> F64? {
-  if row.reading.is_nan() { none } else { row.reading }
-}
-
-test "a batch with a NaN" {
-  rows = [Row { reading: 1.0 }, Row { reading: 0.0 / 0.0 }]
-  var summarizer = ColumnSummarizer.new(8, gaps.floats)
-  summarizer.add_all(rows.map(reading_of))
-  batch = Batch { readings: summarizer.column() }
-  expect batch.readings.count == 2
-
-  reading = Field(readings_in, reading_of)
-  low = reading.matching(Condition.below(2.0))
-  expect low.ask(batch) == :some_match
-  expect low.count_matches(batch) == MatchCount { at_least: 1, at_most: 1 }
-  expect rows.map(row => low.matches(row)) == [true, false]
-
-  blank = reading.matching(Condition.missing())
-  expect blank.ask(batch) == :some_match
-  expect blank.count_matches(batch) == MatchCount { at_least: 1, at_most: 1 }
-  expect rows.map(row => blank.matches(row)) == [false, true]
-
-  expect low.not().ask(batch) == :no_match  // The NaN matches neither.
-}
-```
-
-`Field` and searches are explained [below](#several-columns). Without them, test a row with
-`condition.matches_optional(reading_of(row))`. Do the same for a value that has a NaN inside it, such as
-a pair. Those are the values for which `value != value`.
-
-### Storing a column
-A Column can be written as JSON or bytes too. For a format of your own, save its `present.ranges` and
-its `missing`, and pass both to `Column.of_ranges`.
-
-In JSON, a column is its ranges, and then an entry such as `{"count":2}` if any values are missing. Only
-a last entry that has a count and no other name stands for missing values. Every other entry has to be
-one that a Summary would accept as a range, so `[{"min":1,"max":5,"count":3}]` is refused.
-
-If your saved/ folder recorded columns with a version that didn't refuse that, `stet check` may say that
-the code that reads them has changed. Everything that the package wrote still reads as it did, and is
-written the same way. So run the command that it prints, with `Entry:same` only if it asks for that too:
-
-```sh
-from=from_deps/local_covering/src
-stet accept src/main.stet $from/columns.Column:same $from/columns.Entry:same
-```
-
-A program that has only saved summaries has nothing to confirm.
-
-### From a stored summary to a column
-A stored Summary reads as a Column with nothing missing, by itself or in a record of yours, so you can
-change a field's type and keep your data. A column with missing values is refused if it's read as a
-Summary. Both of those hold in JSON for every type, and in bytes with one exception.
-
-**If a type's values are stored as optionals, its bytes have to be read as the kind that was written,
-summary or column.** That's a type whose stand-in is an optional, such as an expiry whose "never" is
-stored as none. A summary of three "never"s has the same bytes as a column of three missing values, so
-reading one as the other gives wrong answers with no warning.
-
-For such a type, read each old summary as a Summary, and pass it to `Column.of`. Keep track of which
-kind each one is. In a record, a version does both:
-
-```stet
-import bytes { Bytes }
-import local/covering { Column, Condition, Range, Summary }
-
-data Expiry { is_never: Bool, day: Int }
-Expiry is Ordered
-Expiry is StandIn {
-  fn stand_in(self) -> Int? {
-    if @is_never { none } else { some(@day) }
-  }
-
-  fn from_stand_in(take day: Int?) -> Expiry? { Expiry { is_never: day is none, day: day else 0 } }
-}
-
-data FooterV1 is Bytes { expiries: Summary<Expiry> }  // This is the record as you used to write it.
-
-data Footer { expiries: Column<Expiry> }
-Footer is Bytes {
-  is_saved = true  // This writes the version. It goes on the outermost type that you save.
-  version = 2
-  fn upgrade(take old: FooterV1) -> Footer { Footer { expiries: Column.of(old.expiries) } }
-}
-
-test "an old summary of three nevers" {
-  no_end = Expiry { is_never: true, day: 0 }
-  summary = Summary.of_ranges([Range { low: no_end, high: no_end, count: 3 }]) else panic("refused")
-
-  // If it was stored by itself,
-  stored = bytes.encode(summary)
-  column = Column.of(bytes.try_decode<Summary<Expiry>>(stored) else panic("refused"))
-  expect column.missing == 0 and column.ask(Condition.equal_to(no_end)) == :all_match
-
-  // or in a record.
-  old_footer = bytes.encode(FooterV1 { expiries: summary })
-  expect bytes.try_decode<Footer>(old_footer) == Footer { expiries: column }
-}
-```
-
-If your program has a saved/ folder, `stet check` asks you to confirm either change with `stet accept`.
-Where you may just change a field's type, its `Summary=Column`, `Range=Entry` and `Column:same` are all
-true. For a value type that you declared, it may also ask for `Entry:same`, or for your record's own, as
-in `Footer:same`. Those are true too, after either change. But if it says that your record may be saved
-where versions aren't written, don't confirm that. Add `is_saved = true` to the type that holds it.
 
 ## Several columns
 A `Field` says where one column is in your batches, and where its value is in your rows.
@@ -310,6 +162,90 @@ wouldn't. If a field is in several branches, factor it out where you can: "(a an
 A field's two functions have to be named ones, and have to be about the same column. To choose a column
 at run time, store an argument with them, as in `Field(column_named(_, name), value_named(_, name))`. If
 a batch holds a Summary, return `Column.of` it.
+
+## A batch with a NaN
+Adding a NaN fails, and you mustn't drop it. A summary of 1.0 alone says that all of its values are
+below 2, which isn't true of a batch of 1.0 and NaN. Treat each NaN as missing, both when you summarize
+a batch and when you test its rows. Use one function for both, so that they agree.
+
+```stet
+import local/covering { Column, ColumnSummarizer, Condition, Field, MatchCount }
+import local/covering/gaps
+
+data Row { reading: F64 }
+data Batch { readings: Column<F64> }
+
+fn readings_in(batch: Batch) -> Column<F64> { batch.readings }
+
+fn reading_of(row: Row) -> F64? {
+  if row.reading.is_nan() { none } else { row.reading }
+}
+
+test "a batch with a NaN" {
+  rows = [Row { reading: 1.0 }, Row { reading: 0.0 / 0.0 }]
+  var summarizer = ColumnSummarizer.new(8, gaps.floats)
+  summarizer.add_all(rows.map(reading_of))
+  batch = Batch { readings: summarizer.column() }
+  expect batch.readings.count == 2
+
+  reading = Field(readings_in, reading_of)
+  low = reading.matching(Condition.below(2.0))
+  expect low.ask(batch) == :some_match
+  expect low.count_matches(batch) == MatchCount { at_least: 1, at_most: 1 }
+  expect rows.map(row => low.matches(row)) == [true, false]
+
+  blank = reading.matching(Condition.missing())
+  expect blank.ask(batch) == :some_match
+  expect blank.count_matches(batch) == MatchCount { at_least: 1, at_most: 1 }
+  expect rows.map(row => blank.matches(row)) == [false, true]
+
+  expect low.not().ask(batch) == :no_match  // The NaN matches neither.
+}
+```
+
+Without a search, test a row with `condition.matches_optional(reading_of(row))`. Do the same for a value
+that has a NaN inside it, such as a pair. Those are the values for which `value != value`.
+
+## Storing
+A Summary or a Column can be written as JSON or bytes, by itself or in a record of yours. Once it's read
+back, it can be asked or merged like any other.
+
+```stet
+import json
+import local/covering { Summarizer, Summary }
+import local/covering/gaps
+
+test "a stored summary is merged into another" {
+  var batch = Summarizer.new(3, gaps.ints)
+  batch.add_all([10, 9000, 12, 50, 11, 53, 14])
+  stored = json.encode(batch.summary)
+
+  var whole_file = Summarizer.new(2, gaps.ints)
+  whole_file.add(70)
+  whole_file.merge(json.decode<Summary<Int>>(stored))
+  expect whole_file.summary.ranges.map(range => range.count) == [7, 1]
+}
+```
+
+For a format of your own, save a summary's `ranges`, and pass them to `Summary.of_ranges`. For a column,
+save its `present.ranges` and its `missing`, and pass both to `Column.of_ranges`.
+
+- Ranges that no summary could have are refused in every format. Damage that leaves them plausible can't
+  be seen, so use a checksum if you need one.
+- In JSON, a column is its ranges, and then an entry such as `{"count":2}` if any values are missing. Only
+  a last entry that has a count and no other name stands for missing values. Every other entry has to be
+  one that a Summary would accept as a range, so `[{"min":1,"max":5,"count":3}]` is refused.
+- A stored Summary reads as a Column with nothing missing, and a column with missing values is refused as
+  a Summary. There's one exception. **If a type's values are stored as optionals, its bytes have to be read
+  as the kind that was written, summary or column,** or you may get wrong answers with no warning.
+- A stored summary is only true if its values read back whole, and in the same order. So don't `skip` a
+  field of your value type, or give it a stand-in that loses anything.
+- A summary doesn't record its type. **When you change a value type, rebuild its summaries and columns from
+  their rows, unless every stored value reads back as exactly the value that its row now has, and all
+  values compare as they did.**
+
+[UPGRADING.md](UPGRADING.md) says which changes of type call for a rebuild, how to turn stored summaries
+into columns, and what to confirm if `stet check` says that a column's reader has changed.
 
 ## A coarser unit
 If a column of Ints moves to a coarser unit, such as milliseconds to seconds, you can convert its old
@@ -392,18 +328,18 @@ The proofs cover five types of value: Ints, floats, moments, texts, and pairs of
 They also hold with a measure of your own, if it returns the same type as the one in `gaps`. For pairs,
 that type is `(i128, F64)`.
 
-Proved of one summary or column:
+These are proved of one summary or column:
 - After any adds and merges, every value that's present lies within a range. Ranges never overlap,
   their ends are values that were added, and there are never more than the capacity.
 - Each range's count, the missing count and the total are exact.
 - An answer of none, some or all is never wrong, and the real number of matches is within the bounds
   of `count_matches`.
 - Those bounds are as tight as the ranges allow, and the answer is only `:cannot_tell` when they leave
-  it open. So asking about a value or a range that lies in an open gap always gets `:no_match`. This
-  treats any two values as having others between them, so "above 3 and below 4" may get `:cannot_tell`.
+  it open. So asking about a value or a range that lies in an open gap always gets `:no_match`. Any two
+  values are taken to have others between them, so "above 3 and below 4" may get `:cannot_tell` for Ints.
 - A `Summarizer` only closes as many gaps as it must, and those are the narrowest by your measure, with
   ties settled as NOTES.md says. `add_all` chooses again after each value, and a merge also joins the
-  ranges that overlap. That a `ColumnSummarizer` closes the same gaps is only tested.
+  ranges that overlap.
 - Adding and merging only fail for a NaN, too many values or a negative number of missing ones, and
   then change nothing.
 - With the measures in `gaps`, no series of adds, merges and questions can panic or hang.
@@ -412,12 +348,12 @@ Proved of one summary or column:
 - What's saved as bytes reads back as it was. A summary's JSON holds exactly its ranges, but reading
   JSON back is only tested.
 
-Proved of a `Condition`:
+These are proved of a `Condition`:
 - Each one, and each combination, matches just the values that its name says, and follows SQL on a
   missing value. A NaN matches none of them, not even `anything`.
 - Making or combining them can't panic or hang.
 
-Proved of a `Search`:
+These are proved of a `Search`:
 - It matches a row just when SQL's logic makes it true.
 - If each field's column is a true summary of that field in the rows, its answer and bounds are never
   wrong, so it never skips a batch that has a match. That holds at any depth, however often a column
@@ -426,7 +362,7 @@ Proved of a `Search`:
   that it skips the batches that it could, is only tested.
 - It fails just when its columns' totals differ, and combining bounds can't overflow.
 
-Proved of dividing, which is only for Ints:
+These are proved of dividing, which is only for Ints:
 - It changes neither the total nor the missing count.
 - If a summary or a column is true of some values, the result is true of those values divided and
   rounded down. So a batch is never skipped if one of its divided values matches.
@@ -434,7 +370,7 @@ Proved of dividing, which is only for Ints:
   of 1 gives an equal summary.
 - It fails just when the divisor is 0 or less, and can't panic or hang.
 
-Where the proofs stop:
+The proofs have these limits:
 - They don't cover other types, such as your own records, and your build doesn't prove them again for
   yours.
 - They don't cover a measure or a field's function of yours that panics or hangs. After a measure
@@ -446,26 +382,24 @@ Where the proofs stop:
 - They rely on what Stet's library says of itself, such as that its sort is stable.
 
 These are only tested:
-- That a search's bounds are as tight as the summaries allow when each column appears once. The test
+- A search's bounds are as tight as the summaries allow when each column appears once. The test
   generates three columns of up to five rows, and tries every way that they could line up.
-- That a whole search can't panic, even 100,000 levels deep, and which totals `TotalsDiffer` gives.
-- That a column closes the gaps that a summary of its present values would.
-- Reading JSON back into a Summary or a Column, which passes its ranges to `of_ranges`.
-- That a column read from JSON only has missing values if its last entry is a bare count, and that its
-  other entries are read as a summary's are.
-- That a stored Summary reads as a Column, apart from the bytes of values that are stored as optionals.
-  Those read back as the kind that was written, and convert as shown above.
-- That a program which saved summaries before there were columns still builds. So does one that recorded
-  its columns earlier, once it has confirmed the change.
-- That neither format changes, and that a copy that's cut short or has a wrong byte is refused or
-  still makes a working summary. There are fixed samples for Ints, floats, moments and texts, and for
-  a column of Ints.
-- That a search is right about a batch whose NaNs are treated as missing, as shown above.
-- The examples of changing a value type, apart from its unit.
-- That the ready-made measures give sensible widths, and that a measure is only called with a lower
-  and a higher value.
-- Other types: generated searches of records, byte keys, i128s and dates, and a fixed example each of
-  another program's records, distinct types, decimals and tuples.
+- A whole search doesn't panic, even 100,000 levels deep, and `TotalsDiffer` gives two totals that differ.
+- A search is right about a batch whose NaNs are treated as missing, as shown above.
+- A `ColumnSummarizer` closes the gaps that a summary of its present values would.
+- JSON reads back into a Summary or a Column, by passing its ranges to `of_ranges`. A column only has
+  missing values if its last entry is a bare count, and its other entries are read as a summary's are.
+- A stored Summary reads as a Column, apart from the bytes of values that are stored as optionals. Those
+  read back as the kind that was written, and convert as UPGRADING.md shows.
+- Neither format changes, and a copy that's cut short or has a wrong byte is refused or still makes a
+  working summary. There are fixed samples for Ints, floats, moments and texts, and for a column of Ints.
+- A program that has recorded its saved summaries and columns still builds. If it recorded columns with
+  their old JSON reader, it first has to confirm the change.
+- The changes of value type in UPGRADING.md do what it says, apart from a change of unit.
+- The ready-made measures give sensible widths, and a measure is only called with a lower and a higher
+  value.
+- Other types work. There are generated searches of records, byte keys, i128s and dates, and a fixed
+  example each of another program's records, distinct types, decimals and tuples.
 
 `stet add` reports guards that could panic. They're checks at run time of some indexes and sums, and of
 the order of a condition's bounds. For the five types above, the guards in summaries, columns and

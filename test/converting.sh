@@ -1,6 +1,6 @@
 #!/bin/sh
-# A program whose values are stored as optionals turns its saved summaries into columns, as the
-# README says. One build writes a footer, and the next has to read it.
+# A program whose values are stored as optionals turns its saved summaries into columns, as
+# UPGRADING.md says. One build writes a footer, and the next has to read it.
 . test/common/importer.sh
 
 cat >src/expiries.stet <<'END'

@@ -1,9 +1,14 @@
 #!/bin/sh
-# Runs each of the README's examples in a program that has added the package.
+# Runs each example in README.md and UPGRADING.md, in the way that the README says to.
 . test/common/importer.sh
 
-awk '/^```stet/ { file = "src/example" ++count ".stet"; next }
-     /^```/ { file = "" }
-     file { print >file }' "$package/README.md"
+mkdir "$work/examples"
+awk -v to="$work/examples" '
+  /^```stet/ { file = to "/" ++count; next }
+  /^```/ { file = "" }
+  file { print >file }' "$package/README.md" "$package/UPGRADING.md"
 
-for example in src/example*.stet; do stet test "$example"; done
+for example in "$work"/examples/*; do
+  cp "$example" src/example.stet
+  stet test src/example.stet
+done

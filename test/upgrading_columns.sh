@@ -1,6 +1,6 @@
 #!/bin/sh
 # A program that recorded its saved columns before their JSON reader refused unknown ranges has to
-# build once it has confirmed that as the README says, and then read what it stored.
+# build once it has confirmed that as UPGRADING.md says, and then read what it stored.
 #
 # test/recorded_columns is that program's saved/ folder, as `stet accept` wrote it then. Don't record
 # it again.
@@ -37,8 +37,9 @@ fn main() {
 }
 END
 
-from=from_deps/local_covering/src
-stet accept src/main.stet $from/columns.Column:same $from/columns.Entry:same
+# This runs the page's one shell example.
+sed -n '/^```sh$/,/^```$/p' "$package/UPGRADING.md" | grep -v '^```' >"$work/confirm.sh"
+sh -e "$work/confirm.sh"
 
 stet run >printed
 diff - printed <<'END'

@@ -1,4 +1,4 @@
-// What's read after a value type has changed: the README's examples of which changes call for
+// What's read after a value type has changed: UPGRADING.md's examples of which changes call for
 // rebuilding, and a type with an `upgrade`.
 
 import bytes { Anywhere, Bytes }
