@@ -18,6 +18,7 @@ pub fn join_overlapping<T: Ordered + Owned + Copy>(parts: [Range<T>]) -> List<Ra
   claim if are_sorted(parts) { is_union(result, parts) }
   claim result.sum(range => range.count) == parts.sum(part => part.count)
   claim result.size <= parts.size
+  claim if are_apart(parts) { result == parts }
   claim if are_sorted(parts) and parts.sum(part => part.count) <= Int.max_value() {
     count_overflowed never called
   }
